@@ -1,0 +1,117 @@
+// Reads a trace. Each line is a fault or a window, and a line that's blank or begins with # is
+// skipped:
+//
+//     TIME FILE fault PAGE
+//     TIME FILE window FIRST_PAGE LENGTH
+must only panic explicitly
+
+// Billionths of whichever unit the trace counts in. It's wide, so that both seconds with nine
+// places and nanoseconds since 1970 are exact.
+pub type Time = i128
+
+const time_places = 9
+const time_scale = 1_000_000_000
+
+// The limits leave room for any real file, and keep a window's end and a trace's totals in an Int.
+pub type Page = Int where 0 <= it < 1 << 62
+pub type Length = Int where 1 <= it <= 1 << 32
+const max_file_name_bytes = 4_096
+
+// `line` counts from 1.
+pub data Fault { line: Int, time: Time, page: Page }
+pub data Window { line: Int, time: Time, first_page: Page, length: Length }
+
+// One file's part of a trace, in the order of its lines.
+pub data FileTrace { name: Text, windows: List<Window> = [], faults: List<Fault> = [] }
+
+pub table Problem | message: Str {
+  not_text        | "it isn't UTF-8 text"
+  wrong_shape     | "it must be `TIME FILE fault PAGE` or `TIME FILE window FIRST_PAGE LENGTH`"
+  bad_time        | "its time must be a number below 2^64, with no sign and at most 9 decimal places"
+  bad_file_name   | "its file name is longer than 4,096 bytes"
+  bad_page        | "its page must be a whole number from 0 to 2^62 - 1"
+  bad_length      | "its length must be a whole number from 1 to 2^32"
+}
+
+pub data BadLine { line: Int, problem: Problem }
+
+// Returns the trace's files in the order of their names. Fails at the first bad line.
+pub fn parse(contents: [u8]) -> List<FileTrace> {
+  var files = List<FileTrace>(), positions = Map<Text, Size>(), line = 0
+  for bytes in (contents.strip_prefix("\u{feff}") else contents).split('\n') {
+    line += 1
+    text = bytes.trim()
+    if text.is_empty() or text.starts_with("#") { continue }
+    (name, event) = parse_line(line, text) catch problem { fail BadLine { line, problem } }
+
+    at = positions.get_or_insert(name, files.size)
+    if at == files.size { files.push(FileTrace { name }) }
+    edit file = files.get(at) else panic("each name has a file")
+    match event {
+      :fault(fault) => file.faults.push(fault)
+      :window(window) => file.windows.push(window)
+    }
+  }
+
+  files.sort_by(file => file.name[..])
+  files
+}
+
+type Event = fault(Fault) | window(Window)
+
+// Reads words from both ends, so that the file name between them may have spaces.
+fn parse_line(line: Int, bytes: [u8]) -> (Str, Event) {
+  var rest = bytes.utf8() else fail Problem.not_text
+  time_word = cut_first_word(edit rest)
+  last_word = cut_last_word(edit rest)
+  previous_word = cut_last_word(edit rest)
+  is_fault = previous_word == "fault"
+  if not is_fault and cut_last_word(edit rest) != "window" { fail Problem.wrong_shape }
+  if rest.is_empty() { fail Problem.wrong_shape }
+  if rest.size > max_file_name_bytes { fail Problem.bad_file_name }
+
+  time = parse_time(time_word) else fail Problem.bad_time
+  if is_fault {
+    page = parse_page(last_word) else fail Problem.bad_page
+    return (rest, :fault(Fault { line, time, page }))
+  }
+
+  first_page = parse_page(previous_word) else fail Problem.bad_page
+  length = parse_length(last_word) else fail Problem.bad_length
+  (rest, :window(Window { line, time, first_page, length }))
+}
+
+const blank = ascii_set(" \t")
+
+fn cut_first_word(edit rest: Str) -> Str {
+  end = rest.find_in(blank) else rest.size
+  word = rest[..end]
+  rest = rest[end..].trim_start()
+  word
+}
+
+fn cut_last_word(edit rest: Str) -> Str {
+  start = (rest.bytes.find_last_where(byte => blank.has(byte)) else -1) + 1
+  word = rest[start..]
+  rest = rest[..start].trim_end()
+  word
+}
+
+fn parse_page(word: Str) -> Page? { Page.of(try word.to_u64()) }
+
+fn parse_length(word: Str) -> Length? { Length.of(try word.to_u64()) }
+
+fn parse_time(word: Str) -> Time? {
+  (whole, places) = word.cut('.')
+  time = i128(try whole.to_u64()) * time_scale
+  digits = places else return time
+  if not 1 <= digits.size <= time_places { return none }
+  time + i128(try digits.pad_end(time_places, '0').to_u64())
+}
+
+// Returns a time as a trace would have it, with no zeros at the end of its decimal places.
+pub fn time_text(time: Time) -> Text {
+  var places = Int(time % time_scale).zero_pad(time_places)
+  while places.ends_with("0") { _ = places.pop() }
+  if places.is_empty() { "{time / time_scale}" } else { "{time / time_scale}.{places}" }
+}
