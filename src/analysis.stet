@@ -45,11 +45,14 @@ pub fn analyze_file(file: FileTrace) -> FileReport {
   }
 
   claim every report in result.windows { counts_pages(report) }
+  claim result.windows.sum(report => report.used) + result.windows.sum(report => report.wasted)
+    == file.windows.sum(window => window.length)
 
   windows = file.windows.sorted_by(window => (window.time, window.line))
   faults = file.faults.sorted_by(fault => (fault.time, fault.line))
   (served, uncredited) = group_faults(faults, credit.winners(windows, faults), windows.size)
   reports = List.filled_by(windows.size, at => report_window(windows[at], served[at]))
+  proof pages_add_up(reports, windows)
   FileReport { name: file.name, windows: reports, uncredited }
 }
 
@@ -117,4 +120,15 @@ fn report_window(window: Window, take served: List<Fault>) -> WindowReport {
   proof same_members_sorted<Int>(pages, used_pages, (a, b) => a < b)
 
   WindowReport { window, served, used: pages.size, wasted: window.length - pages.size }
+}
+
+proof fn pages_add_up(reports: [WindowReport], windows: [Window]) {
+  require reports.size == windows.size
+  require every i, report in reports { report.used + report.wasted == windows[i].length }
+  claim reports.sum(report => report.used) + reports.sum(report => report.wasted)
+    == windows.sum(window => window.length)
+
+  if reports.size > 0 {
+    pages_add_up(reports[..reports.size - 1], windows[..windows.size - 1])
+  }
 }

@@ -1,0 +1,71 @@
+// Adds up the reports on a trace's files, and works out the rates that runs are compared by.
+import ./analysis { FileReport }
+import ./trace { FileTrace }
+
+// `credited` and `uncredited` count faults, and `used` and `wasted` count prefetched pages.
+pub data Totals {
+  credited: Size = 0,
+  uncredited: Size = 0,
+  windows: Size = 0,
+  unused_windows: Size = 0,
+  used: Size = 0,
+  wasted: Size = 0,
+}
+
+pub fn Totals.faults(self) -> Int { @credited + @uncredited }
+
+pub fn Totals.prefetched(self) -> Int { @used + @wasted }
+
+// The share of faults that a window served. It's none if there were no faults.
+pub fn Totals.hit_rate(self) -> F64? { share(@credited, @faults()) }
+
+// The share of prefetched pages that were used. It's none if there were no windows.
+pub fn Totals.use_rate(self) -> F64? { share(@used, @prefetched()) }
+
+fn share(part: Int, whole: Int) -> F64? {
+  if whole == 0 { none } else { F64(part) / F64(whole) }
+}
+
+pub fn of_file(report: FileReport) -> Totals {
+  Totals {
+    credited: report.windows.sum(window => window.served.size),
+    uncredited: report.uncredited.size,
+    windows: report.windows.size,
+    unused_windows: report.windows.count(window => window.used == 0),
+    used: report.windows.sum(window => window.used),
+    wasted: report.windows.sum(window => window.wasted),
+  }
+}
+
+fn Totals.add(edit self, more: Totals) {
+  @credited += more.credited
+  @uncredited += more.uncredited
+  @windows += more.windows
+  @unused_windows += more.unused_windows
+  @used += more.used
+  @wasted += more.wasted
+}
+
+pub data TraceReport { files: List<FileReport>, totals: Totals }
+
+pub fn analyze_trace(files: [FileTrace]) -> TraceReport {
+  claim result.files.size == files.size
+  claim every i, file in files { result.files[i] == analysis.analyze_file(file) }
+  claim result.totals.credited + result.totals.uncredited == files.sum(file => file.faults.size)
+  claim result.totals.uncredited == result.files.sum(file => file.uncredited.size)
+  claim result.totals.used + result.totals.wasted
+    == files.sum(file => file.windows.sum(window => window.length))
+  claim result.totals.used == result.files.sum(file => file.windows.sum(window => window.used))
+
+  var reports = List<FileReport>(), totals = Totals {}
+  for at, file in files {
+    invariant totals.used + totals.wasted
+      == files[..at].sum(it => it.windows.sum(window => window.length))
+
+    report = analysis.analyze_file(file)
+    totals.add(of_file(report))
+    reports.push(report)
+  }
+
+  TraceReport { files: reports, totals }
+}
