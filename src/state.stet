@@ -2,16 +2,39 @@
 import server/attachments
 import server/saved_state { Tx }
 import server/store
+import ./totals { Totals }
+import ./trace { BadLine, Fault, Window }
 
 pub type RunName = Text
   where not it.is_blank() and it.char_count() <= 255, "must have 1 to 255 characters"
 
 // One uploaded trace.
-pub data Run { name: RunName, uploaded: Moment, trace: attachments.File }
+pub data Run { name: RunName, uploaded: Moment, trace: attachments.File, status: Status = :waiting }
+
+// A run is `stopped` if its analysis panicked or ran out of memory.
+pub type Status = waiting | analyzed(Summary) | refused(BadLine) | stopped
+
+pub data Summary { files: Size, totals: Totals }
+
+// A run's results. Files are numbered from 1 in the order of their names, and a file's windows and
+// a window's faults from 1 in order of time.
+pub type FileKey = (Int, Int)             // run, file
+pub type WindowKey = (Int, Int, Int)      // run, file, window
+pub type FaultKey = (Int, Int, Int, Int)  // run, file, window or `no_window`, fault
+
+pub const no_window = 0
+
+pub data FileRow { name: Text, totals: Totals }
+pub data WindowRow { window: Window, served: Size, used: Size, wasted: Size }
 
 pub type State {
   pub runs: store.Table<Int, Run> = store.Table(),  // by id, in the order of their uploads
   pub last_run_id: Int = 0,
+
+  // These are saved in batches, so a run's rows are complete only once it's `analyzed`.
+  pub files: store.Table<FileKey, FileRow, store.OnDisk> = store.Table(),
+  pub windows: store.Table<WindowKey, WindowRow, store.OnDisk> = store.Table(),
+  pub faults: store.Table<FaultKey, Fault, store.OnDisk> = store.Table(),
 }
 
 pub State is store.Tables
@@ -25,11 +48,19 @@ pub fn State.add_run(edit self, name: RunName, uploaded: Moment, trace: attachme
   @last_run_id
 }
 
+pub fn State.is_waiting(self, id: Int) -> Bool { @runs.get(id)?.status is some(:waiting) }
+
+fn State.has_all_rows(self, id: Int, summary: Summary) -> Bool {
+  @files.count_under(id) == summary.files
+    and @windows.count_under(id) == summary.totals.windows
+    and @faults.count_under(id) == summary.totals.faults()
+}
+
 pub State is saved_state.Stored {
   keeps_files = true
 
   fn rules(before: State, after: State, edit tx: Tx) {
-    State { runs, last_run_id } = after
+    State { runs, last_run_id, files, windows, faults } = after
 
     keeps_traces = runs.all_changes(before.runs, (id, old_run, new_run) => {
       run = new_run else return true
@@ -41,5 +72,25 @@ pub State is saved_state.Stored {
       "a run's id always means the same trace",
       keeps_traces and before.last_run_id <= last_run_id,
     )
+
+    are_complete = runs.all_changes(before.runs, (id, _, new_run) => {
+      if new_run?.status is some(:analyzed(summary)) {
+        after.has_all_rows(id, summary)
+      } else {
+        true
+      }
+    })
+
+    tx.guard_rule("a run is analyzed only once all of its rows are saved", are_complete)
+
+    keeps_outcomes = runs.all_changes(before.runs, (id, old_run, new_run) => {
+      old_run is none or before.is_waiting(id) or new_run?.status == old_run?.status
+    })
+
+    keeps_rows = files.all_changes(before.files, (key, _, _) => before.is_waiting(key.0))
+      and windows.all_changes(before.windows, (key, _, _) => before.is_waiting(key.0))
+      and faults.all_changes(before.faults, (key, _, _) => before.is_waiting(key.0))
+
+    tx.guard_rule("a finished run's results never change", keeps_outcomes and keeps_rows)
   }
 }

@@ -22,3 +22,46 @@ test "a run's id always means the same trace" {
   expect not allows(before, state => state.runs.insert(1, new_run("b")))
   expect not allows(before, state => state.last_run_id = 1)
 }
+
+const a_file = FileRow { name: "a", totals: Totals {} }
+const a_fault = Fault { line: 1, time: 0, page: 0 }
+
+const a_window = WindowRow {
+  window: Window { line: 2, time: 0, first_page: 0, length: 1 },
+  served: 0,
+  used: 0,
+  wasted: 1,
+}
+
+// Run 1 has a row in each table, and is still waiting.
+fn with_rows() -> State {
+  var state = State {}
+  id = state.add_run("run", Moment.epoch(), fake_file())
+  state.files.insert((id, 1), a_file)
+  state.windows.insert((id, 1, 1), a_window)
+  state.faults.insert((id, 1, no_window, 1), a_fault)
+  state
+}
+
+fn mark_analyzed(edit state: State, files: Size = 1, windows: Size = 1, uncredited: Size = 1) {
+  summary = Summary { files, totals: Totals { windows, uncredited } }
+  expect state.runs.update(1, run => run.status = :analyzed(summary))
+}
+
+test "a run is analyzed only once all of its rows are saved" {
+  expect allows(with_rows(), state => mark_analyzed(edit state))
+  wrong: Size = each(0, 2)
+  expect not allows(with_rows(), state => mark_analyzed(edit state, files: wrong))
+  expect not allows(with_rows(), state => mark_analyzed(edit state, windows: wrong))
+  expect not allows(with_rows(), state => mark_analyzed(edit state, uncredited: wrong))
+}
+
+test "a finished run's results never change" {
+  var before = with_rows()
+  expect allows(before, state => state.files.remove((1, 1)))
+  mark_analyzed(edit before)
+  expect not allows(before, state => state.files.remove((1, 1)))
+  expect not allows(before, state => state.windows.insert((1, 1, 2), a_window))
+  expect not allows(before, state => state.faults.put((1, 1, 0, 1), Fault { ..a_fault, page: 1 }))
+  expect not allows(before, state => _ = state.runs.update(1, run => run.status = :waiting))
+}
