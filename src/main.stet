@@ -10,14 +10,19 @@ import server/config
 import server/http
 import server/saved_state
 import server/saved_state_disk
+import server/work_queue
+import ./api
 import ./state { database }
 import ./uploads
+import ./workers { LargeTraces, SmallTraces }
 
 // The quota for all traces together.
 const max_stored_bytes = 64 << 30
 
 fn add_routes(edit router: http.Router<()>) {
   uploads.add_routes(edit router)
+  api.add_routes(edit router)
+  workers.add_work(edit router)
   router.health("/healthz", () => true)
 }
 
@@ -33,7 +38,9 @@ fn main() {
 
   // Check the settings first, since opening the data may upgrade it, and that can't be undone.
   http_config.validate(host)
-  with saved_state.Store = saved_state_disk.open(database, options) {
+  with saved_state.Store = saved_state_disk.open(database, options),
+      SmallTraces = work_queue.new(workers.queue_capacity),
+      LargeTraces = work_queue.new(workers.queue_capacity) {
     cores.each(config.core_count(port), _ => {
       http.serve(
         host,

@@ -1,6 +1,8 @@
 // These tests run the real server on a simulated network, disk and clock.
 import tasks
-import server/scenarios { Reply, anonymous, count_files_containing, power_loss, start }
+import server/scenarios {
+  Reply, anonymous, becomes_true, count_files_containing, power_loss, start, wait,
+}
 
 with scenarios
 
@@ -31,5 +33,85 @@ test "uploads at the same time get different ids" {
   with_server(() => {
     ids = simulate(only: [], () => tasks.map_index(3, i => upload("run {i}", "").int_at("id")))
     expect ids.sorted() == [1, 2, 3]
+  })
+}
+
+const sample = """
+  1 a.db window 0 4
+  2 a.db fault 0
+  3 a.db fault 0
+  4 a.db fault 1
+  5 a.db fault 9
+  6 b.db window 0 6
+  """
+
+const sample_totals = `{"files":2,"faults":4,"credited":3,"uncredited":1,"hit_rate":0.75,`
+  + `"windows":2,"unused_windows":1,"prefetched":10,"used":2,"wasted":8,"use_rate":0.2}`
+
+// Waits for the run's analysis to end, and returns its JSON.
+fn finished(id: Int) -> Reply {
+  expect becomes_true(10m, () => anonymous().get("/api/runs/{id}").text_at("status") != "waiting")
+  anonymous().get("/api/runs/{id}")
+}
+
+test "a trace is analyzed in the background" {
+  with_server(() => {
+    expect anonymous().get("/api/runs/1").status() == 404
+    run = finished(upload("base line", sample).int_at("id"))
+    expect run.text_at("name") == "base line" and run.text_at("status") == "analyzed"
+    expect run.json_at("totals") == sample_totals
+  })
+}
+
+test "a trace with a bad line is refused whole" {
+  with_server(() => {
+    run = finished(upload("bad", "{sample}\n7 a.db fault x").int_at("id"))
+    expect run.text_at("status") == "refused" and run.int_at("bad_line.line") == 7
+    expect not run.contains("totals")
+  })
+}
+
+test "runs that are analyzed at the same time keep their own results" {
+  with_server(() => {
+    simulate(only: [], () => tasks.each_index(3, i => {
+      run = finished(upload("run {i}", "1 a fault 0\n".repeat(i)).int_at("id"))
+      expect run.int_at("totals.faults") == i
+    }))
+  })
+}
+
+test "a large trace is analyzed beside a small one, in several batches" {
+  with_server(() => {
+    padding = "#".repeat(1 << 20)
+    large =
+      upload("large", "{padding}\n0 a window 0 8\n{"1 a fault 3\n".repeat(5_001)}").int_at("id")
+    small = upload("small", sample).int_at("id")
+    expect finished(small).json_at("totals") == sample_totals
+    expect finished(large).int_at("totals.credited") == 5_001
+  })
+}
+
+test "whatever fails, an upload that's sent again makes one run, with all of its results" {
+  with_server(() => {
+    client = anonymous().with_header("idempotency-key", "key")
+    simulate(() => {
+      _ = client.post("/api/runs?name=run", sample, :text)
+      wait(1s)
+    })
+
+    expect client.post("/api/runs?name=run", sample, :text).int_at("id") == 1
+    expect finished(1).json_at("totals") == sample_totals
+    expect anonymous().get("/api/runs/2").status() == 404
+  })
+}
+
+test "an analysis that runs out of memory once is tried again" {
+  with_server(() => {
+    simulate(replay: "task_panic(Disk.read_at_yielding, 1)", () => {
+      _ = upload("run", sample)
+      wait(1s)
+    })
+
+    expect finished(1).json_at("totals") == sample_totals
   })
 }

@@ -11,7 +11,7 @@ pub type RunName = Text
 // One uploaded trace.
 pub data Run { name: RunName, uploaded: Moment, trace: attachments.File, status: Status = :waiting }
 
-// A run is `stopped` if its analysis panicked or ran out of memory.
+// A run is `stopped` if its analysis kept panicking or running out of memory.
 pub type Status = waiting | analyzed(Summary) | refused(BadLine) | stopped
 
 pub data Summary { files: Size, totals: Totals }

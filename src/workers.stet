@@ -1,0 +1,143 @@
+// Analyzes waiting runs in the background. The queues are only in memory, so they're filled from
+// the store, which also brings back the runs that a restart interrupted.
+import backoff
+import cores
+import error
+import queue
+import system
+import tasks
+import server/attachments
+import server/blobs
+import server/http
+import server/rules
+import server/work_queue
+import ./results
+import ./state { State, Status, Summary, database }
+import ./totals { TraceReport }
+import ./trace { BadLine }
+
+// A try is `stopped` if it panicked or ran out of memory.
+pub type TryEnd = finished | stopped
+
+// These hold runs' ids. There are two, so that a small trace never waits behind a large one.
+pub locked port SmallTraces = work_queue.Queue<Int, TryEnd>
+pub locked port LargeTraces = work_queue.Queue<Int, TryEnd>
+
+pub const queue_capacity = 10_000
+const max_small_bytes = 1 << 20
+const large_workers = 2
+const max_stops = 5
+const rows_per_change = 5_000
+
+pub fn add_work(edit router: http.Router<()>) {
+  router.background(() => work_queue.worker(SmallTraces, analyze))
+  router.background(
+    () => tasks.each_index(large_workers, _ => work_queue.worker(LargeTraces, analyze))
+  )
+  router.background(queue_waiting_runs)
+}
+
+// Starts a task for each waiting run. Ids only go up, so each run gets just one.
+fn queue_waiting_runs() {
+  queue.Queue<Int>.new(1).feed_workers(
+    max_tasks: queue_capacity,
+    produce: start => {
+      var last_id = 0
+      while next_run(after: last_id) is some(id) and start(id) { last_id = id }
+    },
+    work: id => queue_until_finished(id),
+  ) catch queue.Unfinished(_) {
+    fail interrupted()
+  }
+}
+
+// Waits for a run that needs analyzing. Returns none at shutdown.
+fn next_run(after: Int) -> Int? {
+  loop {
+    saved = database.state()
+    for row in saved.runs.all().after(after) {
+      if row.value().status is :waiting { return row.key() }
+    }
+
+    last_id = saved.last_run_id
+    upload = database.watch(state => state.last_run_id > last_id)
+    if not upload.key.wait_until(() => upload.is_due()) { return none }
+  }
+}
+
+// A failure such as a full disk may pass, so the run is tried again, and holds no worker meanwhile.
+// A lack of memory may pass too, but it may also be the trace's doing, so those tries are counted.
+fn queue_until_finished(id: Int) {
+  var retries = backoff.Backoff.new(max_attempts: system.no_limit, first_delay: 1s, max_delay: 5m)
+  var stops = 0
+  loop {
+    {
+      if stops == max_stops { return finish(id, :stopped) }
+      if wait_for_worker(id) is :finished { return }
+      stops += 1
+    } catch e {
+      if tasks.is_canceled() { return }
+      Log.line("run {id} isn't analyzed yet, and will be tried again: {e}")
+    }
+
+    if not retries.wait() { return }
+  }
+}
+
+fn wait_for_worker(id: Int) -> TryEnd {
+  run = database.state().runs.get(id) else return :finished
+  is_small = run.trace.blob.size <= max_small_bytes
+  if is_small { work_queue.call(SmallTraces, id) } else { work_queue.call(LargeTraces, id) }
+}
+
+fn analyze(id: Int) -> TryEnd {
+  run = database.state().runs.get(id) else return :finished
+  if run.status is not :waiting { return :finished }
+
+  status = tasks.isolated(() => save_results(id, run.trace)) catch tasks.StopReport(stop) {
+    if stop.reason is :canceled | :shutdown or stop.out_of_shared_memory { fail interrupted() }
+    Log.line("the analysis of run {id} was stopped: {stop}")
+    return :stopped
+  }
+
+  finish(id, status)
+  :finished
+}
+
+fn finish(id: Int, status: Status) {
+  database.change(rules.no_caller(), (state, _) => {
+    if state.is_waiting(id) { _ = state.runs.update(id, run => run.status = status) }
+  })
+}
+
+// Saves the run's rows, and returns the status that it should then have.
+fn save_results(id: Int, file: attachments.File) -> Status {
+  report = read_report(file) catch BadLine(bad) { return :refused(bad) }
+
+  // An earlier try may have left rows, even from a release that analyzed differently.
+  while not database.change(
+    rules.no_caller(),
+    (state, _) => results.remove_rows(edit state, id, rows_per_change),
+  ) {}
+
+  results.each_batch(id, report, rows_per_change, batch => {
+    database.change(rules.no_caller(), (state, _) => results.add_rows(edit state, batch))
+  })
+
+  :analyzed(Summary { files: report.files.size, totals: report.totals })
+}
+
+fn read_report(file: attachments.File) -> Frozen<TraceReport> {
+  var contents = List<u8>()
+  blobs.read(
+    database.upload_folder(),
+    file.blob,
+    0,
+    file.blob.size,
+    chunk => contents.extend(chunk),
+  )
+  cores.compute(() => Frozen.of(totals.analyze_trace(trace.parse(contents))))
+    else fail interrupted()
+}
+
+fn interrupted() -> error.Error { error.new(503, "the analysis was interrupted") }
