@@ -12,6 +12,8 @@ import server/saved_state
 import server/saved_state_disk
 import server/work_queue
 import ./api
+import ./layout
+import ./run_pages
 import ./state { database }
 import ./uploads
 import ./workers { LargeTraces, SmallTraces }
@@ -21,6 +23,7 @@ const max_stored_bytes = 64 << 30
 
 fn add_routes(edit router: http.Router<()>) {
   uploads.add_routes(edit router)
+  run_pages.add_routes(edit router)
   api.add_routes(edit router)
   workers.add_work(edit router)
   router.health("/healthz", () => true)
@@ -47,7 +50,7 @@ fn main() {
         port,
         http_config,
         auth.no_sign_in,
-        http.coded_errors,
+        layout.errors,
         add_routes,
         store: database.upkeep(),
       )

@@ -115,3 +115,74 @@ test "an analysis that runs out of memory once is tried again" {
     expect finished(1).json_at("totals") == sample_totals
   })
 }
+
+// Uploads a trace, and waits for its analysis to end.
+fn add_run(name: Str, trace: Str) { _ = finished(upload(name, trace).int_at("id")) }
+
+// Returns a page's text, with one space in place of each run of tags and white space.
+fn text_of(path: Str) -> Text {
+  reply = anonymous().get(path)
+  expect reply.status() == 200
+  reply.body.split('<')
+    .map(part => copy (part.cut('>').1 else ""))
+    .join(" ")
+    .words()
+    .list()
+    .join(" ")
+}
+
+test "the list has each run's rates or its status, newest first" {
+  with_server(() => {
+    expect text_of("/").contains("There are no runs.")
+    add_run("base", sample)
+    add_run("broken", "x")
+    add_run("empty", "")
+    expect text_of("/").ends_with(
+      "Run Uploaded Hit rate Faults Uncredited Use rate Windows Wasted pages "
+        + "empty 2027-03-01 09:00 UTC n/a 0 0 n/a 0 0 "
+        + "broken 2027-03-01 09:00 UTC Refused at line 1 "
+        + "base 2027-03-01 09:00 UTC 75.00% 4 1 20.00% 2 8"
+    )
+  })
+}
+
+test "a run's page has its totals and each file's" {
+  with_server(() => {
+    add_run("base", sample)
+    text = text_of("/runs/1")
+    expect text.contains(
+      "Hit rate 75.00% Faults 4 Credited 3 Uncredited 1 Use rate 20.00% Prefetched pages 10 "
+        + "Used pages 2 Wasted pages 8 Windows 2 Unused windows 1"
+    )
+    expect text.contains("a.db 75.00% 4 1 50.00% 1 2 b.db n/a 0 0 0.00% 1 6")
+  })
+}
+
+test "a refused run's page says why" {
+  with_server(() => {
+    add_run("bad", "1 a fault 0\n2 a window 0 0")
+    expect text_of("/runs/1").contains("refused at line 2: its length must be")
+  })
+}
+
+test "a run's files come a page at a time" {
+  with_server(() => {
+    add_run("many", List.filled_by(101, i => "1 file{(i + 1).zero_pad(3)} fault 0").join("\n"))
+    first = text_of("/runs/1")
+    expect first.count("file") == 100 and first.contains("1 to 100 of 101 Next")
+    expect anonymous().get("/runs/1").contains("?from=101")
+    last = text_of("/runs/1?from=101")
+    expect last.count("file") == 1 and last.contains("file101")
+    expect last.contains("101 to 101 of 101 Previous")
+    expect anonymous().get("/runs/1?from=102").status() == 404
+    expect anonymous().get("/runs/1?from=0").status() == 400
+  })
+}
+
+test "an error is a page for a person, and JSON for a script" {
+  with_server(() => {
+    missing = anonymous().get("/runs/1")
+    expect missing.status() == 404 and missing.header("content-type").starts_with("text/html")
+    expect anonymous().get("/api/runs/1").text_at("error") == "not_found"
+  })
+}

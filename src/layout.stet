@@ -1,0 +1,114 @@
+// The parts that the pages share.
+import error
+import markup
+import server/http { Request, Response }
+import server/page
+import ./totals { Totals }
+
+const style: Html = embed "style.html"
+
+// Returns a whole page. `trail` is the links between the list of runs and this page.
+pub fn respond(title: Str, trail: [Html], body: Html, status: u16 = 200) -> Response {
+  links = trail.map<Html>(link => " › {link}")
+  page.html(status, """
+    <!doctype html>
+    <html lang="en">
+    <meta charset="utf-8">
+    <meta name="viewport" content="width=device-width, initial-scale=1">
+    <title>{title} - Readahead Trace Viewer</title>
+    {style}
+    <nav><a href="/">Readahead Trace Viewer</a>{links}</nav>
+    <h1>{title}</h1>
+    {body}
+    </html>
+    """)
+}
+
+// Scripts get their errors as JSON, and people get a page.
+pub fn errors(request: Request, failure: error.Error) -> Response {
+  if request.path.starts_with("/api/") { return http.coded_errors(request, failure) }
+  respond("Error {failure.status}", [], "<p>{failure.public_message()}</p>", failure.status)
+}
+
+pub fn percent(rate: F64?) -> Text { "{(100.0 * (rate else return "n/a")).to_fixed(2)}%" }
+
+// The figures that describe a run or a file, in the order that they're shown.
+pub table Figure | label: Str {
+  hit_rate       | "Hit rate"
+  faults         | "Faults"
+  credited       | "Credited"
+  uncredited     | "Uncredited"
+  use_rate       | "Use rate"
+  prefetched     | "Prefetched pages"
+  used           | "Used pages"
+  wasted         | "Wasted pages"
+  windows        | "Windows"
+  unused_windows | "Unused windows"
+}
+
+pub type Amount = count(Int) | rate(F64?)
+
+pub fn Figure.amount(self, totals: Totals) -> Amount {
+  match self {
+    :hit_rate => :rate(totals.hit_rate())
+    :faults => :count(totals.faults())
+    :credited => :count(totals.credited)
+    :uncredited => :count(totals.uncredited)
+    :use_rate => :rate(totals.use_rate())
+    :prefetched => :count(totals.prefetched())
+    :used => :count(totals.used)
+    :wasted => :count(totals.wasted)
+    :windows => :count(totals.windows)
+    :unused_windows => :count(totals.unused_windows)
+  }
+}
+
+pub fn Amount.shown(self) -> Text {
+  match self {
+    :count(count) => count.with_commas()
+    :rate(rate) => percent(rate)
+  }
+}
+
+pub fn card(label: Str, value: Str) -> Html { "<div><dt>{label}</dt><dd>{value}</dd></div>" }
+
+pub fn totals_cards(totals: Totals) -> Html {
+  cards = Figure.all.map(figure => card(figure.label, figure.amount(totals).shown()))
+  """
+    <dl>{cards}</dl>
+    <p class="note">The hit rate is the share of faults that were credited to a window. The use rate
+    is the share of prefetched pages that were used.</p>
+    """
+}
+
+// The figures in a table of runs or files.
+pub const columns: List<Figure> = [:hit_rate, :faults, :uncredited, :use_rate, :windows, :wasted]
+
+pub fn totals_headings() -> List<Html> { columns.map<Html>(figure => "<th>{figure.label}</th>") }
+
+pub fn totals_cells(totals: Totals) -> List<Html> {
+  columns.map<Html>(figure => "<td>{figure.amount(totals).shown()}</td>")
+}
+
+pub const rows_per_page = 100
+
+// The number of the first row to show, in a list that's numbered from 1.
+type RowNumber = Int where 1 <= it <= 1 << 48
+pub data Paging is http.Query { from: RowNumber = 1 }
+
+// Says which of a list's rows are on this page, and links to the pages beside it. Fails with 404 if
+// the page is past the end.
+pub fn Paging.links(self, row_count: Int) -> Html {
+  if @from > max(row_count, 1) { fail error.not_found() }
+  if @from == 1 and row_count <= rows_per_page { return "" }
+
+  last = min(@from + rows_per_page - 1, row_count)
+  previous: Html = if @from == 1 {
+    ""
+  } else {
+    "<a href='?from={max(@from - rows_per_page, 1)}'>Previous</a>"
+  }
+
+  next: Html = if last == row_count { "" } else { "<a href='?from={last + 1}'>Next</a>" }
+  "<p>{@from.with_commas()} to {last.with_commas()} of {row_count.with_commas()} {previous} {next}</p>"
+}

@@ -1,0 +1,104 @@
+// The list of runs, and each run's page, which lists its files.
+import error
+import markup
+import server/http { Anyone, Request, Response }
+import server/verbs { Verbs }
+import ./layout { Paging, rows_per_page }
+import ./state { Run, State, Summary, database }
+
+pub fn add_routes(edit router: http.Router<()>) {
+  router.read("GET /", list_runs)
+  router.read("GET /runs/:id", show_run)
+}
+
+data RunsWanted is http.Query { cursor: Text = "" }
+
+fn list_runs(_: Anyone, request: Request, wanted: RunsWanted) -> Response {
+  runs = database.read(request, state => {
+    state.runs.all()
+      .reversed()
+      .page(wanted.cursor, rows_per_page, (id, run) => some(run_row(id, run)))
+  })
+
+  older: Html = if runs.next is some(next) {
+    "<p><a href='/?cursor={next}'>Older runs</a></p>"
+  } else {
+    ""
+  }
+
+  list: Html = if runs.items.is_empty() {
+    "<p>There are no runs.</p>"
+  } else {
+    """
+      <table>
+      <tr><th class="text">Run</th><th class="text">Uploaded</th>{layout.totals_headings()}</tr>
+      {runs.items}
+      </table>
+      {older}
+      """
+  }
+
+  layout.respond("Runs", [], list)
+}
+
+fn run_row(id: Int, run: Run) -> Html {
+  cells = match run.status {
+    :analyzed(summary) => layout.totals_cells(summary.totals)
+    :waiting => [status_cell("Being analyzed")]
+    :refused(bad) => [status_cell("Refused at line {bad.line}")]
+    :stopped => [status_cell("Couldn't be analyzed")]
+  }
+
+  """
+    <tr><td class="text">{run_link(id, run)}</td><td class="text">{upload_time(run)}</td>{cells}</tr>
+    """
+}
+
+fn status_cell(status: Str) -> Html {
+  "<td class='note' colspan='{layout.columns.size}'>{status}</td>"
+}
+
+pub fn run_link(id: Int, run: Run) -> Html { "<a href='/runs/{id}'>{run.name}</a>" }
+
+// As in "2027-03-01 09:00 UTC".
+fn upload_time(run: Run) -> Text {
+  rfc_3339 = "{run.uploaded}"
+  "{rfc_3339[..10]} {rfc_3339[11..16]} UTC"
+}
+
+fn show_run(_: Anyone, request: Request, id: Int, paging: Paging) -> Response {
+  (run, outcome) = database.read(request, state => {
+    found = error.found(state.runs.get(id))
+    (copy found, outcome_of(state, id, found, paging))
+  })
+
+  response = layout.respond(run.name, [], """
+    <p class="note">Run {id}, uploaded {upload_time(run)}, {run.trace.blob.size.with_commas()} bytes.</p>
+    {outcome}
+    """)
+
+  if run.status is :waiting { response.header("refresh", "1") } else { response }
+}
+
+fn outcome_of(state: State, id: Int, run: Run, paging: Paging) -> Html {
+  match run.status {
+    :analyzed(summary) =>
+      "{layout.totals_cards(summary.totals)}<h2>Files</h2>{file_list(state, id, summary, paging)}"
+    :waiting => "<p>This trace is being analyzed. The page will reload by itself.</p>"
+    :refused(bad) => "<p>This trace was refused at line {bad.line}: {bad.problem.message}.</p>"
+    :stopped => "<p>This trace couldn't be analyzed, perhaps for lack of memory. The server's log says why.</p>"
+  }
+}
+
+fn file_list(state: State, id: Int, summary: Summary, paging: Paging) -> Html {
+  links = paging.links(summary.files)
+  if summary.files == 0 { return "<p>This trace has no faults or windows.</p>" }
+
+  var rows = List<Html>()
+  for row in state.files.all().under(id).from((id, paging.from)).limit(rows_per_page) {
+    file = row.value()
+    rows.push("<tr><td class='text'>{file.name}</td>{layout.totals_cells(file.totals)}</tr>\n")
+  }
+
+  "<table><tr><th class='text'>File</th>{layout.totals_headings()}</tr>{rows}</table>{links}"
+}
