@@ -186,3 +186,57 @@ test "an error is a page for a person, and JSON for a script" {
     expect anonymous().get("/api/runs/1").text_at("error") == "not_found"
   })
 }
+
+test "a file's page has its windows, what each served, and what none covered" {
+  with_server(() => {
+    add_run("base", "{sample}\n0.5 a.db window 20 2")
+    expect anonymous().get("/runs/1").contains("/runs/1/files/2")
+    expect text_of("/runs/1/files/1").ends_with(
+      "Faults that no window covered List them (1, at page 9) "
+        + "Windows Window Line Time Pages Length Used Wasted Faults served "
+        + "1 7 0.5 20–21 2 0 2 none "
+        + "2 1 1 0–3 4 2 2 3, at pages 0, 0, 1"
+    )
+
+    expect text_of("/runs/1/files/1/windows/2").ends_with(
+      "Line 1 Time 1 Pages 0–3 Length 4 Used pages 2 Wasted pages 2 "
+        + "Faults served Line Time Page 2 2 0 3 3 0 4 4 1"
+    )
+
+    expect text_of("/runs/1/files/1/uncredited").ends_with("Line Time Page 5 5 9")
+    expect text_of("/runs/1/files/1/windows/1").ends_with("There are none.")
+    expect text_of("/runs/1/files/2/uncredited").ends_with("There are none.")
+    for path in [
+      "2/files/1", "1/files/0", "1/files/3", "1/files/1/windows/0", "1/files/2/windows/2",
+    ] {
+      expect anonymous().get("/runs/{path}").status() == 404
+    }
+  })
+}
+
+test "windows and faults come a page at a time" {
+  with_server(() => {
+    lines = ["1 a window 0 1\n", "2 a fault 0\n", "2 a fault 7\n"]
+    add_run("long", lines.map(line => line.repeat(101)).join(""))
+    expect text_of("/runs/1/files/1").ends_with("100 100 1 0–0 1 0 1 none 1 to 100 of 101 Next")
+    expect text_of("/runs/1/files/1?from=101").ends_with(
+      "served 101 101 1 0–0 1 1 0 101, at pages 0, 0, 0, 0, 0, 0, 0, 0, … "
+        + "101 to 101 of 101 Previous"
+    )
+
+    expect text_of("/runs/1/files/1/windows/101").ends_with("201 2 0 1 to 100 of 101 Next")
+    expect text_of("/runs/1/files/1/windows/101?from=101").contains("Page 202 2 0 101 to 101")
+    expect text_of("/runs/1/files/1/uncredited?from=101").contains("Page 303 2 7 101 to 101")
+  })
+}
+
+test "the names of runs and files are shown as text" {
+  with_server(() => {
+    add_run("<b>run", "1 <b>file window 0 1")
+    file = "/runs/1/files/1"
+    for path in ["/", "/runs/1", file, "{file}/windows/1", "{file}/uncredited"] {
+      body = anonymous().get(path).body
+      expect body.contains("&lt;b&gt;run") and not body.contains("<b>")
+    }
+  })
+}

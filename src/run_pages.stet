@@ -97,7 +97,8 @@ fn file_list(state: State, id: Int, summary: Summary, paging: Paging) -> Html {
   var rows = List<Html>()
   for row in state.files.all().under(id).from((id, paging.from)).limit(rows_per_page) {
     file = row.value()
-    rows.push("<tr><td class='text'>{file.name}</td>{layout.totals_cells(file.totals)}</tr>\n")
+    link: Html = "<a href='/runs/{id}/files/{row.key().1}'>{file.name}</a>"
+    rows.push("<tr><td class='text'>{link}</td>{layout.totals_cells(file.totals)}</tr>\n")
   }
 
   "<table><tr><th class='text'>File</th>{layout.totals_headings()}</tr>{rows}</table>{links}"

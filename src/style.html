@@ -8,6 +8,7 @@
   th, td { padding: .3rem .6rem; border-bottom: 1px solid var(--rule); text-align: right; }
   td { vertical-align: top; }
   .text { text-align: left; }
+  .narrow { width: auto; min-width: 20rem; }
   dl { display: flex; flex-wrap: wrap; gap: .6rem; }
   dl div { border: 1px solid var(--rule); border-radius: .4rem; padding: .4rem .8rem; }
   dt, .note { opacity: .75; font-size: .9em; }
