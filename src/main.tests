@@ -1,4 +1,5 @@
 // These tests run the real server on a simulated network, disk and clock.
+import multipart
 import tasks
 import server/scenarios {
   Reply, anonymous, becomes_true, count_files_containing, power_loss, start, wait,
@@ -101,6 +102,7 @@ test "whatever fails, an upload that's sent again makes one run, with all of its
 
     expect client.post("/api/runs?name=run", sample, :text).int_at("id") == 1
     expect finished(1).json_at("totals") == sample_totals
+    expect anonymous().get("/runs/1/trace").body == sample
     expect anonymous().get("/api/runs/2").status() == 404
   })
 }
@@ -238,5 +240,41 @@ test "the names of runs and files are shown as text" {
       body = anonymous().get(path).body
       expect body.contains("&lt;b&gt;run") and not body.contains("<b>")
     }
+  })
+}
+
+fn post_form(parts: [multipart.Part]) -> Reply {
+  form = multipart.encode(parts)
+  anonymous()
+    .with_header("content-type", form.content_type)
+    .call_with_bytes("POST", "/runs", form.body)
+}
+
+test "the form's upload leads to the run, which is named after its file unless it has a name" {
+  with_server(() => {
+    (typed, name) = each(("", "nightly.trace"), (" tuned ", "tuned"))
+    reply = post_form([:file("trace", "nightly.trace", "", sample), :field("name", typed)])
+    expect reply.status() == 303 and reply.header("location") == "/runs/1"
+    run = finished(1)
+    expect run.text_at("name") == name and run.json_at("totals") == sample_totals
+  })
+}
+
+test "a form with no trace, or too long a name, makes no run" {
+  with_server(() => {
+    expect post_form([:field("name", "run")]).contains("Choose a trace")
+    long_name = "n".repeat(256)
+    expect post_form([:file("trace", "a", "", sample), :field("name", long_name)]).status() == 400
+    expect anonymous().get("/api/runs/1").status() == 404
+  })
+}
+
+test "a trace comes back byte for byte, even if it was refused" {
+  with_server(() => {
+    bytes = concat(["1 a fault 0\r\n", [0, 0xff]])
+    _ = post_form([:file("trace", "odd", "", bytes)])
+    expect finished(1).text_at("status") == "refused"
+    expect anonymous().get("/runs/1/trace").bytes() == bytes
+    expect anonymous().get("/runs/2/trace").status() == 404
   })
 }

@@ -5,6 +5,7 @@ import server/http { Anyone, Request, Response }
 import server/verbs { Verbs }
 import ./layout { Paging, rows_per_page }
 import ./state { Run, State, Summary, database }
+import ./uploads
 
 pub fn add_routes(edit router: http.Router<()>) {
   router.read("GET /", list_runs)
@@ -38,7 +39,7 @@ fn list_runs(_: Anyone, request: Request, wanted: RunsWanted) -> Response {
       """
   }
 
-  layout.respond("Runs", [], list)
+  layout.respond("Runs", [], "{uploads.form}{list}")
 }
 
 fn run_row(id: Int, run: Run) -> Html {
@@ -73,7 +74,8 @@ fn show_run(_: Anyone, request: Request, id: Int, paging: Paging) -> Response {
   })
 
   response = layout.respond(run.name, [], """
-    <p class="note">Run {id}, uploaded {upload_time(run)}, {run.trace.blob.size.with_commas()} bytes.</p>
+    <p class="note">Run {id}, uploaded {upload_time(run)}.
+    <a href="/runs/{id}/trace">Download its trace</a> ({run.trace.blob.size.with_commas()} bytes).</p>
     {outcome}
     """)
 
