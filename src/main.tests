@@ -143,7 +143,7 @@ test "the list has each run's rates or its status, newest first" {
       "Run Uploaded Hit rate Faults Uncredited Use rate Windows Wasted pages "
         + "empty 2027-03-01 09:00 UTC n/a 0 0 n/a 0 0 "
         + "broken 2027-03-01 09:00 UTC Refused at line 1 "
-        + "base 2027-03-01 09:00 UTC 75.00% 4 1 20.00% 2 8"
+        + "base 2027-03-01 09:00 UTC 75.00% 4 1 20.00% 2 8 Compare the checked runs"
     )
   })
 }
@@ -276,5 +276,27 @@ test "a trace comes back byte for byte, even if it was refused" {
     expect finished(1).text_at("status") == "refused"
     expect anonymous().get("/runs/1/trace").bytes() == bytes
     expect anonymous().get("/runs/2/trace").status() == 404
+  })
+}
+
+test "runs are compared with the oldest" {
+  with_server(() => {
+    add_run("base", sample)
+    add_run("tuned", "1 a.db window 0 2\n2 a.db fault 0\n3 a.db fault 5")
+    add_run("empty", "")
+    text = text_of("/compare?run=3&run=1&run=2&run=1")
+    expect text.contains("base tuned empty Hit rate 75.00% 50.00% (−25.00 points) n/a Faults")
+    expect text.contains("Uncredited 1 1 (+0) 0 (−1) Use rate 20.00% 50.00% (+30.00 points) n/a")
+  })
+}
+
+test "a comparison needs two runs that have been analyzed" {
+  with_server(() => {
+    add_run("base", sample)
+    add_run("broken", "x")
+    expect anonymous().get("/compare").status() == 400
+    expect anonymous().get("/compare?run=1&run=1").status() == 400
+    expect anonymous().get("/compare?run=1&run=2").status() == 409
+    expect anonymous().get("/compare?run=1&run=3").status() == 404
   })
 }

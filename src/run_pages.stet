@@ -31,10 +31,13 @@ fn list_runs(_: Anyone, request: Request, wanted: RunsWanted) -> Response {
     "<p>There are no runs.</p>"
   } else {
     """
+      <form action="/compare">
       <table>
-      <tr><th class="text">Run</th><th class="text">Uploaded</th>{layout.totals_headings()}</tr>
+      <tr><th></th><th class="text">Run</th><th class="text">Uploaded</th>{layout.totals_headings()}</tr>
       {runs.items}
       </table>
+      <p><button>Compare the checked runs</button></p>
+      </form>
       {older}
       """
   }
@@ -50,8 +53,10 @@ fn run_row(id: Int, run: Run) -> Html {
     :stopped => [status_cell("Couldn't be analyzed")]
   }
 
+  is_comparable = run.status is :analyzed(_)
   """
-    <tr><td class="text">{run_link(id, run)}</td><td class="text">{upload_time(run)}</td>{cells}</tr>
+    <tr><td><input type="checkbox" name="run" value="{id}" aria-label="Compare" disabled={not is_comparable}></td>
+    <td class="text">{run_link(id, run)}</td><td class="text">{upload_time(run)}</td>{cells}</tr>
     """
 }
 
