@@ -13,6 +13,7 @@ import server/saved_state_disk
 import server/work_queue
 import ./api
 import ./compare_page
+import ./deletion
 import ./file_pages
 import ./layout
 import ./run_pages
@@ -28,6 +29,7 @@ fn add_routes(edit router: http.Router<()>) {
   run_pages.add_routes(edit router)
   file_pages.add_routes(edit router)
   compare_page.add_routes(edit router)
+  deletion.add_routes(edit router)
   api.add_routes(edit router)
   workers.add_work(edit router)
   router.health("/healthz", () => true)

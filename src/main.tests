@@ -2,8 +2,10 @@
 import multipart
 import tasks
 import server/scenarios {
-  Reply, anonymous, becomes_true, count_files_containing, power_loss, start, wait,
+  Reply, anonymous, becomes_true, checkpoint, count_files_containing, power_loss, start, wait,
 }
+
+import server/scenarios_disk { disk_store_rows }
 
 with scenarios
 
@@ -298,5 +300,40 @@ test "a comparison needs two runs that have been analyzed" {
     expect anonymous().get("/compare?run=1&run=1").status() == 400
     expect anonymous().get("/compare?run=1&run=2").status() == 409
     expect anonymous().get("/compare?run=1&run=3").status() == 404
+  })
+}
+
+fn delete(id: Int) -> Reply { anonymous().post("/runs/{id}/delete", "", :form) }
+
+test "a deleted run is gone, with its trace, and other runs stay" {
+  with_server(() => {
+    add_run("old", "1 old.db fault 0")
+    add_run("kept", sample)
+    expect delete(1).status() == 303 and delete(1).status() == 404
+    for path in ["/runs/1", "/runs/1/trace", "/runs/1/files/1", "/api/runs/1"] {
+      expect anonymous().get(path).status() == 404
+    }
+
+    expect becomes_true(1m, () => count_files_containing("1 old.db fault 0") == 0)
+    expect becomes_true(1m, () => disk_store_rows("sweeps").is_empty())
+    expect disk_store_rows("files").size == 2 and disk_store_rows("faults").size == 4
+    expect text_of("/runs/2/files/1/uncredited").ends_with("Line Time Page 5 5 9")
+    expect upload("new", "").int_at("id") == 3
+  })
+}
+
+test "a run that's deleted during its analysis stays deleted, and holds up no other" {
+  with_server(() => {
+    since = checkpoint()
+    simulate(only: [], () => {
+      _ = tasks.all(() => upload("doomed", sample), () => while delete(1).status() == 404 {})
+      add_run("next", sample)
+    })
+
+    expect anonymous().get("/api/runs/1").status() == 404
+    expect finished(2).json_at("totals") == sample_totals
+    expect becomes_true(1m, () => disk_store_rows("sweeps").is_empty())
+    expect disk_store_rows("faults").size == 4
+    expect not since.was_logged("results never change")
   })
 }

@@ -4,6 +4,8 @@ import ./state { FaultKey, FileKey, FileRow, State, WindowKey, WindowRow, no_win
 import ./totals { TraceReport }
 import ./trace { Fault }
 
+pub const rows_per_change = 5_000
+
 pub type Row = file(FileKey, FileRow) | window(WindowKey, WindowRow) | fault(FaultKey, Fault)
 
 // Gives `save` all of the run's rows, in batches of up to `batch_size`.
@@ -42,7 +44,11 @@ fn each_row<E>(run: Int, report: TraceReport, add: fn(take Row) fails E) fails E
   }
 }
 
-pub fn add_rows(edit state: State, rows: [Row]) {
+// The run was deleted while it was being analyzed.
+pub data NotWaiting {}
+
+pub fn add_rows(edit state: State, run: Int, rows: [Row]) {
+  if not state.is_waiting(run) { fail NotWaiting {} }
   for row in rows {
     match row {
       :file(key, file) => state.files.put(key, file)

@@ -1,11 +1,14 @@
+import server/attachments { fake_file }
+import ./state { Run }
 import ./trace
 
 const text = "1 b window 0 4\n2 b fault 1\n3 b fault 9\n4 b window 1 1\n5 b fault 1\n6 a fault 0"
 
 fn save(edit state: State, run: Int, batch_size: Size) {
+  state.runs.insert(run, Run { name: "run", uploaded: Moment.epoch(), trace: fake_file(text) })
   each_batch(run, totals.analyze_trace(trace.parse(text)), batch_size, batch => {
     expect 1 <= batch.size <= batch_size
-    add_rows(edit state, batch)
+    add_rows(edit state, run, batch)
   })
 }
 
@@ -31,4 +34,10 @@ test "a run's rows are removed in batches, and other runs keep theirs" {
   expect remove_rows(edit state, 2, 3)
   expect state.faults.count_under(2) == 0
   expect (state.files.size(), state.windows.size(), state.faults.size()) == (4, 4, 8)
+}
+
+test "a run that has been deleted gets no more rows" {
+  var state = State {}
+  row = Row.fault((1, 1, no_window, 1), Fault { line: 1, time: 0, page: 0 })
+  expect add_rows(edit state, 1, [row]) fails NotWaiting {}
 }

@@ -3,6 +3,7 @@ import error
 import markup
 import server/http { Anyone, Request, Response }
 import server/verbs { Verbs }
+import ./deletion
 import ./layout { Paging, rows_per_page }
 import ./state { Run, State, Summary, database }
 import ./uploads
@@ -82,6 +83,7 @@ fn show_run(_: Anyone, request: Request, id: Int, paging: Paging) -> Response {
     <p class="note">Run {id}, uploaded {upload_time(run)}.
     <a href="/runs/{id}/trace">Download its trace</a> ({run.trace.blob.size.with_commas()} bytes).</p>
     {outcome}
+    {deletion.form(id, run)}
     """)
 
   if run.status is :waiting { response.header("refresh", "1") } else { response }

@@ -35,6 +35,15 @@ pub type State {
   pub files: store.Table<FileKey, FileRow, store.OnDisk> = store.Table(),
   pub windows: store.Table<WindowKey, WindowRow, store.OnDisk> = store.Table(),
   pub faults: store.Table<FaultKey, Fault, store.OnDisk> = store.Table(),
+
+  // The deleted runs that may still have rows, each with the time to remove the next batch.
+  pub sweeps: store.Table<Int, Moment, store.InMemory, SweepIndexes> = store.Table(),
+}
+
+pub data SweepIndexes { due: store.Due }
+
+pub SweepIndexes is store.Indexes<Int, Moment> {
+  fn add_keys(edit self, _run: Int, time: Moment) { @due.add(time) }
 }
 
 pub State is store.Tables
@@ -50,6 +59,11 @@ pub fn State.add_run(edit self, name: RunName, uploaded: Moment, trace: attachme
 
 pub fn State.is_waiting(self, id: Int) -> Bool { @runs.get(id)?.status is some(:waiting) }
 
+// A deleted run's rows may be removed, but it mustn't get more, which nothing would sweep away.
+fn State.may_change_row(self, id: Int, is_removal: Bool) -> Bool {
+  @is_waiting(id) or (is_removal and not @runs.has(id))
+}
+
 fn State.has_all_rows(self, id: Int, summary: Summary) -> Bool {
   @files.count_under(id) == summary.files
     and @windows.count_under(id) == summary.totals.windows
@@ -60,7 +74,7 @@ pub State is saved_state.Stored {
   keeps_files = true
 
   fn rules(before: State, after: State, edit tx: Tx) {
-    State { runs, last_run_id, files, windows, faults } = after
+    State { runs, last_run_id, files, windows, faults, sweeps: _ } = after
 
     keeps_traces = runs.all_changes(before.runs, (id, old_run, new_run) => {
       run = new_run else return true
@@ -84,12 +98,24 @@ pub State is saved_state.Stored {
     tx.guard_rule("a run is analyzed only once all of its rows are saved", are_complete)
 
     keeps_outcomes = runs.all_changes(before.runs, (id, old_run, new_run) => {
-      old_run is none or before.is_waiting(id) or new_run?.status == old_run?.status
+      old_run is none
+        or new_run is none
+        or before.is_waiting(id)
+        or new_run?.status == old_run?.status
     })
 
-    keeps_rows = files.all_changes(before.files, (key, _, _) => before.is_waiting(key.0))
-      and windows.all_changes(before.windows, (key, _, _) => before.is_waiting(key.0))
-      and faults.all_changes(before.faults, (key, _, _) => before.is_waiting(key.0))
+    keeps_rows = files.all_changes(
+      before.files,
+      (key, _, row) => before.may_change_row(key.0, row is none),
+    )
+      and windows.all_changes(
+        before.windows,
+        (key, _, row) => before.may_change_row(key.0, row is none),
+      )
+      and faults.all_changes(
+        before.faults,
+        (key, _, row) => before.may_change_row(key.0, row is none),
+      )
 
     tx.guard_rule("a finished run's results never change", keeps_outcomes and keeps_rows)
   }

@@ -65,3 +65,12 @@ test "a finished run's results never change" {
   expect not allows(before, state => state.faults.put((1, 1, 0, 1), Fault { ..a_fault, page: 1 }))
   expect not allows(before, state => _ = state.runs.update(1, run => run.status = :waiting))
 }
+
+test "a deleted run can lose its rows, but not gain any" {
+  var before = with_rows()
+  mark_analyzed(edit before)
+  expect allows(before, state => state.runs.remove(1))
+  before.runs.remove(1)
+  expect allows(before, state => state.files.remove((1, 1)))
+  expect not allows(before, state => state.files.insert((1, 2), a_file))
+}

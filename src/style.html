@@ -9,6 +9,7 @@
   td { vertical-align: top; }
   .text { text-align: left; }
   .narrow { width: auto; min-width: 20rem; }
+  details { margin-top: 2rem; }
   dl { display: flex; flex-wrap: wrap; gap: .6rem; }
   dl div { border: 1px solid var(--rule); border-radius: .4rem; padding: .4rem .8rem; }
   dt, .note { opacity: .75; font-size: .9em; }

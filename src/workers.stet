@@ -11,7 +11,7 @@ import server/blobs
 import server/http
 import server/rules
 import server/work_queue
-import ./results
+import ./results { NotWaiting, rows_per_change }
 import ./state { State, Status, Summary, database }
 import ./totals { TraceReport }
 import ./trace { BadLine }
@@ -27,7 +27,6 @@ pub const queue_capacity = 10_000
 const max_small_bytes = 1 << 20
 const large_workers = 2
 const max_stops = 5
-const rows_per_change = 5_000
 
 pub fn add_work(edit router: http.Router<()>) {
   router.background(() => work_queue.worker(SmallTraces, analyze))
@@ -94,10 +93,16 @@ fn analyze(id: Int) -> TryEnd {
   run = database.state().runs.get(id) else return :finished
   if run.status is not :waiting { return :finished }
 
-  status = tasks.isolated(() => save_results(id, run.trace)) catch tasks.StopReport(stop) {
-    if stop.reason is :canceled | :shutdown or stop.out_of_shared_memory { fail interrupted() }
-    Log.line("the analysis of run {id} was stopped: {stop}")
-    return :stopped
+  status = tasks.isolated(() => save_results(id, run.trace)) catch e {
+    match e {
+      NotWaiting(_) => return :finished
+      error.Error(failure) => fail failure
+      tasks.StopReport(stop) => {
+        if stop.reason is :canceled | :shutdown or stop.out_of_shared_memory { fail interrupted() }
+        Log.line("the analysis of run {id} was stopped: {stop}")
+        return :stopped
+      }
+    }
   }
 
   finish(id, status)
@@ -121,7 +126,7 @@ fn save_results(id: Int, file: attachments.File) -> Status {
   ) {}
 
   results.each_batch(id, report, rows_per_change, batch => {
-    database.change(rules.no_caller(), (state, _) => results.add_rows(edit state, batch))
+    database.change(rules.no_caller(), (state, _) => results.add_rows(edit state, id, batch))
   })
 
   :analyzed(Summary { files: report.files.size, totals: report.totals })
