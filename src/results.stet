@@ -4,7 +4,8 @@ import ./state { FaultKey, FileKey, FileRow, State, WindowKey, WindowRow, no_win
 import ./totals { TraceReport }
 import ./trace { Fault }
 
-pub const rows_per_change = 5_000
+// A removal takes this many from each of three tables, and the store warns of a change over 10,000.
+pub const rows_per_change = 3_000
 
 pub type Row = file(FileKey, FileRow) | window(WindowKey, WindowRow) | fault(FaultKey, Fault)
 

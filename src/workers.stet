@@ -46,7 +46,7 @@ fn queue_waiting_runs() {
     },
     work: id => queue_until_finished(id),
   ) catch queue.Unfinished(_) {
-    fail interrupted()
+    if not tasks.is_canceled() { fail interrupted() }
   }
 }
 
