@@ -53,6 +53,15 @@ pub fn analyze_file(file: FileTrace) -> FileReport {
   (served, uncredited) = group_faults(faults, credit.winners(windows, faults), windows.size)
   reports = List.filled_by(windows.size, at => report_window(windows[at], served[at]))
   proof pages_add_up(reports, windows)
+
+  // The reports hold the groups as they were.
+  prove every fault: Fault {
+    reports.sum(report => report.served.count(it => it == fault))
+      == served.sum(group => group.count(it => it == fault))
+  } by {
+    counts_agree(reports, served, fault)
+  }
+
   FileReport { name: file.name, windows: reports, uncredited }
 }
 
@@ -130,5 +139,15 @@ proof fn pages_add_up(reports: [WindowReport], windows: [Window]) {
 
   if reports.size > 0 {
     pages_add_up(reports[..reports.size - 1], windows[..windows.size - 1])
+  }
+}
+
+proof fn counts_agree(reports: [WindowReport], served: [List<Fault>], fault: Fault) {
+  require reports.size == served.size, every i, report in reports { report.served == served[i] }
+  claim reports.sum(report => report.served.count(it => it == fault))
+    == served.sum(group => group.count(it => it == fault))
+
+  if reports.size > 0 {
+    counts_agree(reports[..reports.size - 1], served[..served.size - 1], fault)
   }
 }

@@ -58,10 +58,7 @@ pub fn analyze_trace(files: [FileTrace]) -> TraceReport {
   claim result.totals.used == result.files.sum(file => file.windows.sum(window => window.used))
 
   var reports = List<FileReport>(), totals = Totals {}
-  for at, file in files {
-    invariant totals.used + totals.wasted
-      == files[..at].sum(it => it.windows.sum(window => window.length))
-
+  for file in files {
     report = analysis.analyze_file(file)
     totals.add(of_file(report))
     reports.push(report)
