@@ -37,6 +37,7 @@ fn sweep(edit state: State, edit tx: Tx, run: Int) {
   tx.allow_when_full()
   if results.remove_rows(edit state, run, results.rows_per_change) {
     state.sweeps.remove(run)
+    tx.log_after_commit("run {run} has no rows left")
   } else {
     _ = state.sweeps.update(run, time => time += 1ms)
   }

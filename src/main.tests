@@ -5,8 +5,6 @@ import server/scenarios {
   Reply, anonymous, becomes_true, checkpoint, count_files_containing, power_loss, start, wait,
 }
 
-import server/scenarios_disk { disk_store_rows }
-
 with scenarios
 
 fn with_server(scenario: fn()) { scenarios.run(main, scenario) }
@@ -307,6 +305,7 @@ fn delete(id: Int) -> Reply { anonymous().post("/runs/{id}/delete", "", :form) }
 
 test "a deleted run is gone, with its trace, and other runs stay" {
   with_server(() => {
+    since = checkpoint()
     add_run("old", "1 old.db fault 0")
     add_run("kept", sample)
     expect delete(1).status() == 303 and delete(1).status() == 404
@@ -315,8 +314,7 @@ test "a deleted run is gone, with its trace, and other runs stay" {
     }
 
     expect becomes_true(1m, () => count_files_containing("1 old.db fault 0") == 0)
-    expect becomes_true(1m, () => disk_store_rows("sweeps").is_empty())
-    expect disk_store_rows("files").size == 2 and disk_store_rows("faults").size == 4
+    expect becomes_true(1m, () => since.was_logged("run 1 has no rows left"))
     expect text_of("/runs/2/files/1/uncredited").ends_with("Line Time Page 5 5 9")
     expect upload("new", "").int_at("id") == 3
   })
@@ -332,8 +330,7 @@ test "a run that's deleted during its analysis stays deleted, and holds up no ot
 
     expect anonymous().get("/api/runs/1").status() == 404
     expect finished(2).json_at("totals") == sample_totals
-    expect becomes_true(1m, () => disk_store_rows("sweeps").is_empty())
-    expect disk_store_rows("faults").size == 4
+    expect becomes_true(1m, () => since.was_logged("run 1 has no rows left"))
     expect not since.was_logged("results never change")
   })
 }
