@@ -27,8 +27,7 @@ fn delete(_: Anyone<NoLimit>, request: Request, id: Int) -> Response {
   database.write(request, rules.no_caller(), (state, tx) => {
     if not state.runs.has(id) { fail error.not_found() }
     tx.allow_when_full()
-    state.runs.remove(id)
-    state.sweeps.put(id, tx.now)
+    state.delete_run(id, tx.now)
     http.redirect("/")
   })
 }

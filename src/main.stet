@@ -43,6 +43,7 @@ fn main() {
   http_config = http.Config { max_body: 65_536 }
   options = saved_state.Options {
     files: attachments.Options { max_bytes_per_owner: max_stored_bytes },
+    max_change_bytes: 2 * uploads.max_trace_bytes,  // One change puts a whole trace in the inbox.
   }
 
   // Check the settings first, since opening the data may upgrade it, and that can't be undone.

@@ -19,7 +19,7 @@ test "an accepted trace survives a power failure" {
     expect accepted.status() == 202 and accepted.int_at("id") == 1
     power_loss()
     start([])
-    expect count_files_containing("1 kept.db fault 0\n") == 1
+    expect anonymous().get("/runs/1/trace").body == "1 kept.db fault 0\n"
     expect upload("second", "").int_at("id") == 2
   })
 }
@@ -109,11 +109,13 @@ test "whatever fails, an upload that's sent again makes one run, with all of its
 
 test "an analysis that runs out of memory once is tried again" {
   with_server(() => {
-    simulate(replay: "task_panic(Disk.read_at_yielding, 1)", () => {
+    since = checkpoint()
+    simulate(replay: "task_panic(Disk.sync_yielding, 8)", () => {
       _ = upload("run", sample)
       wait(1s)
     })
 
+    expect since.was_logged("the analysis of run 1 was stopped")
     expect finished(1).json_at("totals") == sample_totals
   })
 }
@@ -313,10 +315,13 @@ test "a deleted run is gone, with its trace, and other runs stay" {
       expect anonymous().get(path).status() == 404
     }
 
-    expect becomes_true(1m, () => count_files_containing("1 old.db fault 0") == 0)
+    // The attachment goes at once, but the store's journal still has the inbox's copy.
+    expect becomes_true(1m, () => count_files_containing("1 old.db fault 0") == 1)
     expect becomes_true(1m, () => since.was_logged("run 1 has no rows left"))
     expect text_of("/runs/2/files/1/uncredited").ends_with("Line Time Page 5 5 9")
     expect upload("new", "").int_at("id") == 3
+    wait(24h, jumps: 24)
+    expect count_files_containing("1 old.db fault 0") == 0
   })
 }
 
@@ -332,5 +337,18 @@ test "a run that's deleted during its analysis stays deleted, and holds up no ot
     expect finished(2).json_at("totals") == sample_totals
     expect becomes_true(1m, () => since.was_logged("run 1 has no rows left"))
     expect not since.was_logged("results never change")
+  })
+}
+
+test "an idempotency key makes one run, and can't be used for another trace" {
+  with_server(() => {
+    client = anonymous().with_header("idempotency-key", "key")
+    ids = simulate(
+      only: [],
+      () => tasks.map_index(2, _ => client.post("/api/runs?name=run", sample, :text).int_at("id")),
+    )
+    expect ids == [1, 1]
+    expect client.post("/api/runs?name=run", "", :text).status() == 409
+    expect client.post("/api/runs?name=other", sample, :text).status() == 409
   })
 }

@@ -8,8 +8,22 @@ import ./trace { BadLine, Fault, Window }
 pub type RunName = Text
   where not it.is_blank() and it.char_count() <= 255, "must have 1 to 255 characters"
 
-// One uploaded trace.
-pub data Run { name: RunName, uploaded: Moment, trace: attachments.File, status: Status = :waiting }
+// One uploaded trace. `upload_key` is its request's idempotency key.
+pub data Run {
+  name: RunName,
+  uploaded: Moment,
+  trace: attachments.File,
+  upload_key: Text? = none,
+  status: Status = :waiting,
+}
+
+pub data RunIndexes { upload_key: store.Index<Text> }
+
+pub RunIndexes is store.Indexes<Int, Run> {
+  fn add_keys(edit self, _id: Int, run: Run) {
+    if run.upload_key is some(key) { @upload_key.add_unique(key) }
+  }
+}
 
 // A run is `stopped` if its analysis kept panicking or running out of memory.
 pub type Status = waiting | analyzed(Summary) | refused(BadLine) | stopped
@@ -28,8 +42,12 @@ pub data FileRow { name: Text, totals: Totals }
 pub data WindowRow { window: Window, served: Size, used: Size, wasted: Size }
 
 pub type State {
-  pub runs: store.Table<Int, Run> = store.Table(),  // by id, in the order of their uploads
+  pub runs: store.Table<Int, Run, store.InMemory, RunIndexes> = store.Table(),  // by id
   pub last_run_id: Int = 0,
+
+  // A copy of each waiting run's trace, by run and chunk, for its worker to read. An attachment can
+  // only be sent to a client.
+  pub inbox: store.Table<(Int, Int), List<u8>, store.OnDisk> = store.Table(),
 
   // These are saved in batches, so a run's rows are complete only once it's `analyzed`.
   pub files: store.Table<FileKey, FileRow, store.OnDisk> = store.Table(),
@@ -50,11 +68,35 @@ pub State is store.Tables
 
 pub const database = saved_state.Database<State>.new()
 
-// Returns the new run's id.
-pub fn State.add_run(edit self, name: RunName, uploaded: Moment, trace: attachments.File) -> Int {
+const chunk_bytes = 64 << 10
+
+// `contents` are the bytes of the run's trace. Returns its id.
+pub fn State.add_run(edit self, take run: Run, contents: [u8]) -> Int {
   @last_run_id += 1
-  @runs.insert(@last_run_id, Run { name, uploaded, trace })
+  @runs.insert(@last_run_id, run)
+  for i, chunk in contents.chunks(chunk_bytes) { @inbox.insert((@last_run_id, i), chunk) }
   @last_run_id
+}
+
+// Returns the bytes of a run's trace, or none if the run isn't waiting.
+pub fn State.waiting_trace(self, id: Int) -> List<u8>? {
+  if not @is_waiting(id) { return none }
+  var contents = List<u8>()
+  for row in @inbox.all().under(id) { contents.extend(row.value()) }
+  contents
+}
+
+// Does nothing if the run isn't waiting, as when it has been deleted.
+pub fn State.finish_run(edit self, id: Int, status: Status) {
+  if not @is_waiting(id) { return }
+  _ = @runs.update(id, run => run.status = status)
+  _ = @inbox.remove_range(:under(id))
+}
+
+pub fn State.delete_run(edit self, id: Int, now: Moment) {
+  @runs.remove(id)
+  _ = @inbox.remove_range(:under(id))
+  @sweeps.put(id, now)
 }
 
 pub fn State.is_waiting(self, id: Int) -> Bool { @runs.get(id)?.status is some(:waiting) }
@@ -62,6 +104,11 @@ pub fn State.is_waiting(self, id: Int) -> Bool { @runs.get(id)?.status is some(:
 // A deleted run's rows may be removed, but it mustn't get more, which nothing would sweep away.
 fn State.may_change_row(self, id: Int, is_removal: Bool) -> Bool {
   @is_waiting(id) or (is_removal and not @runs.has(id))
+}
+
+fn State.has_right_chunks(self, id: Int) -> Bool {
+  size = if @runs.get(id) is some(run) and run.status is :waiting { run.trace.blob.size } else { 0 }
+  @inbox.count_under(id) == size.ceil_div(chunk_bytes)
 }
 
 fn State.has_all_rows(self, id: Int, summary: Summary) -> Bool {
@@ -74,7 +121,7 @@ pub State is saved_state.Stored {
   keeps_files = true
 
   fn rules(before: State, after: State, edit tx: Tx) {
-    State { runs, last_run_id, files, windows, faults, sweeps: _ } = after
+    State { runs, last_run_id, inbox, files, windows, faults, sweeps: _ } = after
 
     keeps_traces = runs.all_changes(before.runs, (id, old_run, new_run) => {
       run = new_run else return true
@@ -86,6 +133,14 @@ pub State is saved_state.Stored {
       "a run's id always means the same trace",
       keeps_traces and before.last_run_id <= last_run_id,
     )
+
+    keeps_inbox = runs.all_changes(before.runs, (id, _, _) => after.has_right_chunks(id))
+      and inbox.all_changes(
+        before.inbox,
+        (key, _, _) => before.is_waiting(key.0) != after.is_waiting(key.0),
+      )
+
+    tx.guard_rule("the inbox has just the traces that are waiting", keeps_inbox)
 
     are_complete = runs.all_changes(before.runs, (id, _, new_run) => {
       if new_run?.status is some(:analyzed(summary)) {

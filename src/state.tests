@@ -15,11 +15,11 @@ fn new_run(trace: Str) -> Run {
 }
 
 test "a run's id always means the same trace" {
-  var before = State { last_run_id: 2 }
-  before.runs.insert(2, new_run("a"))
-  expect allows(before, state => _ = state.add_run("next", Moment.epoch(), fake_file("b")))
+  var before = State { last_run_id: 1 }
+  _ = before.add_run(new_run("a"), "a")
+  expect allows(before, state => _ = state.add_run(new_run("b"), "b"))
   expect not allows(before, state => state.runs.put(2, new_run("b")))
-  expect not allows(before, state => state.runs.insert(1, new_run("b")))
+  expect not allows(before, state => state.runs.insert(1, new_run("")))
   expect not allows(before, state => state.last_run_id = 1)
 }
 
@@ -36,7 +36,7 @@ const a_window = WindowRow {
 // Run 1 has a row in each table, and is still waiting.
 fn with_rows() -> State {
   var state = State {}
-  id = state.add_run("run", Moment.epoch(), fake_file())
+  id = state.add_run(new_run(""), "")
   state.files.insert((id, 1), a_file)
   state.windows.insert((id, 1, 1), a_window)
   state.faults.insert((id, 1, no_window, 1), a_fault)
@@ -73,4 +73,20 @@ test "a deleted run can lose its rows, but not gain any" {
   before.runs.remove(1)
   expect allows(before, state => state.files.remove((1, 1)))
   expect not allows(before, state => state.files.insert((1, 2), a_file))
+}
+
+test "the inbox has just the traces that are waiting" {
+  trace = "a".repeat(chunk_bytes) + "b"
+  expect not allows(State {}, state => _ = state.add_run(new_run(trace), "a"))
+
+  var before = State {}
+  id = before.add_run(new_run(trace), trace)
+  expect before.waiting_trace(id) == copy trace.bytes
+  expect allows(before, state => state.finish_run(id, :stopped))
+  expect allows(before, state => state.delete_run(id, Moment.epoch()))
+  expect not allows(before, state => state.runs.remove(id))
+  expect not allows(before, state => state.inbox.put((id, 1), ['c']))
+
+  before.finish_run(id, :stopped)
+  expect before.waiting_trace(id) is none
 }

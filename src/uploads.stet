@@ -5,45 +5,62 @@ import markup
 import multipart
 import streams
 import server/attachments
-import server/http { Accepted, Anyone, NoLimit, Reply, Request, Response }
+import server/http { Accepted, Anyone, NoLimit, Request, Response }
 import server/rules
 import server/verbs { Verbs }
-import ./state { RunName, database }
+import ./state { Run, RunName, database }
 
-const max_trace_bytes = 64 << 20
+pub const max_trace_bytes = 64 << 20
 
 // No run has an owner, so all traces count against one quota.
 const quota_owner = "everyone"
 
 pub fn add_routes(edit router: http.Router<()>) {
-  router.with(http.Options { max_body: max_trace_bytes, stream_body: true }, group => {
-    group.write_stream("POST /api/runs", upload_body)
-  })
-
   // A form's body has room for its boundaries and the run's name, too.
-  router.with(http.Options { max_body: max_trace_bytes + 65_536, cpu: 2s }, group => {
-    group.write("POST /runs", upload_form)
-  })
+  router.with(
+    http.Options { max_body: max_trace_bytes + 65_536, cpu: 5s, memory: 512 << 20 },
+    group => {
+      group.write("POST /api/runs", upload_body)
+      group.write("POST /runs", upload_form)
+    },
+  )
 
   router.stream("GET /runs/:id/trace", download)
 }
 
-data Naming is http.Query { name: RunName }
-data NewRun is Json { id: Int }
-
-// Takes the request's whole body as the trace.
-fn upload_body(_: Anyone<NoLimit>, edit out: http.Stream, request: Request, naming: Naming) {
-  attachments.receive(
-    request,
+// Returns the new run's id, or that of the run which an earlier upload made with the same key.
+fn save_upload(name: RunName, contents: [u8], upload_key: Text? = none) -> Int {
+  var at: Size = 0
+  attachments.create(
     rules.no_caller(),
+    quota_owner,
     database.upload_folder(),
     max_trace_bytes,
-    edit out,
+    () => streams.next_from(contents, edit at),
     database,
-    (_, _) => quota_owner,
-    (state, tx, trace) => Accepted(NewRun { id: state.add_run(naming.name, tx.now, trace) })
-      .respond(),
+    (state, tx, trace) => {
+      if upload_key is some(key) and state.runs.find(it => it.upload_key, key) is some((id, run)) {
+        if run.name == name and run.trace.sha256 == trace.sha256 { return id }
+        fail error.conflict(code: "key_reused")
+      }
+
+      state.add_run(Run { name, uploaded: tx.now, trace, upload_key }, contents)
+    },
   )
+}
+
+type UploadKey = Text where 1 <= it.size <= 255
+data Naming is http.Query { name: RunName }
+data Retrying is http.Header { idempotency_key: UploadKey? }
+data NewRun is Json { id: Int }
+
+fn upload_body(
+  _: Anyone<NoLimit>,
+  naming: Naming,
+  retrying: Retrying,
+  trace: http.Body,
+) -> Accepted<NewRun> {
+  Accepted(NewRun { id: save_upload(naming.name, trace.bytes, retrying.idempotency_key) })
 }
 
 pub const form: Html = """
@@ -62,18 +79,7 @@ fn upload_form(_: Anyone<NoLimit>, sent: multipart.Form) -> Response {
   name = RunName.of(if typed.is_empty() { file.header.client_file_name } else { typed })
     else fail error.bad_request("A run's name must have 1 to 255 characters.")
 
-  var at: Size = 0
-  id = attachments.create(
-    rules.no_caller(),
-    quota_owner,
-    database.upload_folder(),
-    max_trace_bytes,
-    () => streams.next_from(file.content, edit at),
-    database,
-    (state, tx, trace) => state.add_run(name, tx.now, trace),
-  )
-
-  http.redirect("/runs/{id}")
+  http.redirect("/runs/{save_upload(name, file.content)}")
 }
 
 fn download(_: Anyone, edit out: http.Stream, request: Request, id: Int) {

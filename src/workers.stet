@@ -6,10 +6,9 @@ import error
 import queue
 import system
 import tasks
-import server/attachments
-import server/blobs
 import server/http
 import server/rules
+import server/store
 import server/work_queue
 import ./results { NotWaiting, rows_per_change }
 import ./state { State, Status, Summary, database }
@@ -90,10 +89,7 @@ fn wait_for_worker(id: Int) -> TryEnd {
 }
 
 fn analyze(id: Int) -> TryEnd {
-  run = database.state().runs.get(id) else return :finished
-  if run.status is not :waiting { return :finished }
-
-  status = tasks.isolated(() => save_results(id, run.trace)) catch e {
+  status = tasks.isolated(() => save_results(id)) catch e {
     match e {
       NotWaiting(_) => return :finished
       error.Error(failure) => fail failure
@@ -110,14 +106,12 @@ fn analyze(id: Int) -> TryEnd {
 }
 
 fn finish(id: Int, status: Status) {
-  database.change(rules.no_caller(), (state, _) => {
-    if state.is_waiting(id) { _ = state.runs.update(id, run => run.status = status) }
-  })
+  database.change(rules.no_caller(), (state, _) => state.finish_run(id, status))
 }
 
 // Saves the run's rows, and returns the status that it should then have.
-fn save_results(id: Int, file: attachments.File) -> Status {
-  report = read_report(file) catch BadLine(bad) { return :refused(bad) }
+fn save_results(id: Int) -> Status {
+  report = read_report(id) catch BadLine(bad) { return :refused(bad) }
 
   // An earlier try may have left rows, even from a release that analyzed differently.
   while not database.change(
@@ -132,15 +126,9 @@ fn save_results(id: Int, file: attachments.File) -> Status {
   :analyzed(Summary { files: report.files.size, totals: report.totals })
 }
 
-fn read_report(file: attachments.File) -> Frozen<TraceReport> {
-  var contents = List<u8>()
-  blobs.read(
-    database.upload_folder(),
-    file.blob,
-    0,
-    file.blob.size,
-    chunk => contents.extend(chunk),
-  )
+fn read_report(id: Int) -> Frozen<TraceReport> {
+  contents = store.read_state(database.state(), state => state.waiting_trace(id))
+    else fail NotWaiting {}
   cores.compute(() => Frozen.of(totals.analyze_trace(trace.parse(contents))))
     else fail interrupted()
 }
