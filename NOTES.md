@@ -6,6 +6,8 @@
 - **Which of two windows with the same time is the latest?** We take the one on the later line.
 - **"A page counts as used at most once": in each window, or in the whole trace?** We say in each
   window. A page that's prefetched again and then faults again is used in both windows.
+- **What does a trace look like?** The spec gives a line's parts but not its syntax, so README.md
+  defines one. A tracer's own output has to be converted to it.
 - **Who may see or change a run?** The spec names no accounts, so anyone who can reach the server
   may see, upload and delete any run.
 
@@ -15,4 +17,25 @@
 2. No fault is lost or counted twice: credited plus uncredited faults equals the trace's faults.
 3. A window's used plus wasted pages equals its length, and a page that faults again is used once.
 4. I never see results for part of a trace, and the results that I've seen never change.
-5. A trace that the server accepted is kept byte for byte and gets analyzed, even after a crash.
+5. A trace that the server accepted is kept byte for byte until it's deleted. Even after a crash, it
+   gets analyzed, or I'm told why it can't be.
+
+## Other rules
+- A page number is below 2^62, a window has 1 to 2^32 pages, a time is below 2^64 with no sign, and
+  a file's name is UTF-8 of up to 4,096 bytes. Numbers are decimal.
+- Files are told apart by their exact names, and listed in byte order. Windows and faults are listed
+  by time and then by line, 100 to a page.
+- Every fault on a page is credited, even if the page has faulted before. A window never expires.
+- "Faults that no window covered" includes those whose only covering windows came too late.
+- An unused window is one that served no fault. A rate with nothing to divide by is "n/a", or null.
+- Every trace is analyzed in the background. One of up to 1 MiB never waits behind a larger one.
+- An analysis that fails, as on a full disk, is tried again until it works. One that panics or runs
+  out of memory five times in one run of the server is `stopped`, and has to be uploaded again.
+- A refused or stopped run stays in the list, and its trace can be downloaded.
+- A run's name has 1 to 255 characters, and needn't be unique. The form's default is the file's name.
+- A comparison takes analyzed runs only, and shows each one's change from the oldest.
+- A run can be deleted from its page, and its id isn't used again. Its data may stay in the store's
+  files for a day.
+- An upload that repeats an idempotency key gets the first one's run, for as long as that run
+  exists. If its name or its trace is different, it gets 409.
+- All traces together may take 64 GiB, in up to 100,000 runs.
