@@ -12,15 +12,33 @@ spec fn is_later(a: Window, b: Window) -> Bool {
   a.time > b.time or (a.time == b.time and a.line > b.line)
 }
 
+pub spec fn is_servable(windows: [Window], fault: Fault) -> Bool {
+  any window in windows { could_serve(window, fault) }
+}
+
+// Whether the faults are in order of time, and then of line.
+spec fn are_in_order(faults: [Fault]) -> Bool {
+  every i in 0..faults.size {
+    every j in 0..i { comes_by(faults[j], faults[i]) }
+  }
+}
+
+spec fn comes_by(a: Fault, b: Fault) -> Bool {
+  a.time < b.time or (a.time == b.time and a.line <= b.line)
+}
+
 // Whether `used` is how many of the window's pages had a fault that it served.
 spec fn counts_pages(report: WindowReport) -> Bool {
   first = report.window.first_page
   pages = range_list(first, first + report.window.length)
   report.used == pages.count(page => report.served.any(fault => fault.page == page))
     and report.used + report.wasted == report.window.length
+    and (report.used == 0) == report.served.is_empty()
 }
 
 pub fn analyze_file(file: FileTrace) -> FileReport {
+  claim result.name == file.name
+
   // Every window is reported once, and every fault is in exactly one list.
   claim is_permutation(result.windows.map(report => report.window), file.windows)
   claim result.windows.sum(report => report.served.size) + result.uncredited.size
@@ -44,15 +62,28 @@ pub fn analyze_file(file: FileTrace) -> FileReport {
     every window in file.windows { not could_serve(window, fault) }
   }
 
+  claim result.uncredited.size == file.faults.count(fault => not is_servable(file.windows, fault))
+
   claim every report in result.windows { counts_pages(report) }
   claim result.windows.sum(report => report.used) + result.windows.sum(report => report.wasted)
     == file.windows.sum(window => window.length)
 
+  // Windows and faults are listed by time, and then by line.
+  claim every i, report in result.windows {
+    every j in 0..i { not is_later(result.windows[j].window, report.window) }
+  }
+
+  claim are_in_order(result.uncredited)
+  claim every report in result.windows { are_in_order(report.served) }
+
   windows = file.windows.sorted_by(window => (window.time, window.line))
   faults = file.faults.sorted_by(fault => (fault.time, fault.line))
-  (served, uncredited) = group_faults(faults, credit.winners(windows, faults), windows.size)
+  winners = credit.winners(windows, faults)
+  (served, uncredited) = group_faults(faults, winners, windows.size)
   reports = List.filled_by(windows.size, at => report_window(windows[at], served[at]))
   proof pages_add_up(reports, windows)
+  prove every i, fault in faults { (winners[i] is none) == not is_servable(file.windows, fault) }
+  proof uncredited_add_up(file.windows, faults, winners)
 
   // The reports hold the groups as they were.
   prove every fault: Fault {
@@ -76,11 +107,15 @@ fn group_faults(
     if winner is some(at) { at < window_count }
   }
 
+  proved require are_in_order(faults)
   claim result.0.size == window_count and are_grouped(faults, winners, result.0, result.1)
+  claim result.1.size == winners.count(winner => winner is none)
+  claim are_in_order(result.1) and every group in result.0 { are_in_order(group) }
 
   var served = List.filled(window_count, List<Fault>()), uncredited = List<Fault>()
   for i, fault in faults {
     invariant served.size == window_count and are_grouped(faults[..i], winners, served, uncredited)
+    invariant are_in_order(uncredited) and every group in served { are_in_order(group) }
 
     if winners[i] is some(at) { served[at].push(fault) } else { uncredited.push(fault) }
   }
@@ -139,6 +174,17 @@ proof fn pages_add_up(reports: [WindowReport], windows: [Window]) {
 
   if reports.size > 0 {
     pages_add_up(reports[..reports.size - 1], windows[..windows.size - 1])
+  }
+}
+
+proof fn uncredited_add_up(windows: [Window], faults: [Fault], winners: [Size?]) {
+  require winners.size == faults.size
+  require every i, fault in faults { (winners[i] is none) == not is_servable(windows, fault) }
+  claim winners.count(winner => winner is none)
+    == faults.count(fault => not is_servable(windows, fault))
+
+  if faults.size > 0 {
+    uncredited_add_up(windows, faults[..faults.size - 1], winners[..winners.size - 1])
   }
 }
 

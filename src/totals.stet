@@ -1,5 +1,5 @@
 // Adds up the reports on a trace's files, and works out the rates that runs are compared by.
-import ./analysis { FileReport }
+import ./analysis { FileReport, is_servable }
 import ./trace { FileTrace }
 
 // `credited` and `uncredited` count faults, and `used` and `wasted` count prefetched pages.
@@ -48,6 +48,24 @@ fn Totals.add(edit self, more: Totals) {
 
 pub data TraceReport { files: List<FileReport>, totals: Totals }
 
+// Whether these are the right totals for a file, whose analysis is `report`.
+spec fn are_totals_of(file: FileTrace, report: FileReport, totals: Totals) -> Bool {
+  totals.credited == file.faults.count(fault => is_servable(file.windows, fault))
+    and totals.uncredited == file.faults.count(fault => not is_servable(file.windows, fault))
+    and totals.credited + totals.uncredited == file.faults.size
+    and totals.windows == file.windows.size
+    and totals.unused_windows == report.windows.count(window => window.served.is_empty())
+    and totals.used == report.windows.sum(window => window.used)
+    and totals.used + totals.wasted == file.windows.sum(window => window.length)
+}
+
+// What a file's page and the list of files show.
+pub proof fn file_totals_are_right(file: FileTrace) {
+  claim if analysis.analyze_file(file) returns report {
+    if of_file(report) returns totals { are_totals_of(file, report, totals) }
+  }
+}
+
 pub fn analyze_trace(files: [FileTrace]) -> TraceReport {
   claim result.files.size == files.size
   claim every i, file in files { result.files[i] == analysis.analyze_file(file) }
@@ -56,6 +74,9 @@ pub fn analyze_trace(files: [FileTrace]) -> TraceReport {
   claim result.totals.used + result.totals.wasted
     == files.sum(file => file.windows.sum(window => window.length))
   claim result.totals.used == result.files.sum(file => file.windows.sum(window => window.used))
+  claim result.totals.windows == files.sum(file => file.windows.size)
+  claim result.totals.unused_windows
+    == result.files.sum(file => file.windows.count(window => window.served.is_empty()))
 
   var reports = List<FileReport>(), totals = Totals {}
   for file in files {
