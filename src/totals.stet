@@ -1,6 +1,7 @@
 // Adds up the reports on a trace's files, and works out the rates that runs are compared by.
 import ./analysis { FileReport, is_servable }
 import ./trace { FileTrace }
+import ./trace_format { fault_count, lines_in, window_count }
 
 // `credited` and `uncredited` count faults, and `used` and `wasted` count prefetched pages.
 pub data Totals {
@@ -86,4 +87,14 @@ pub fn analyze_trace(files: [FileTrace]) -> TraceReport {
   }
 
   TraceReport { files: reports, totals }
+}
+
+// From a trace's bytes to its totals, no fault line or window line is lost or counted twice.
+pub proof fn totals_count_the_lines(contents: [u8]) {
+  claim if trace.parse(contents) returns files {
+    if analyze_trace(files) returns report {
+      report.totals.credited + report.totals.uncredited == fault_count(lines_in(contents))
+        and report.totals.windows == window_count(lines_in(contents))
+    }
+  }
 }

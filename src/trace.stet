@@ -5,6 +5,8 @@
 //     TIME FILE window FIRST_PAGE LENGTH
 must only panic explicitly
 
+import ./trace_format as format { fault_count, lines_in, meaning, window_count }
+
 // Billionths of whichever unit the trace counts in. It's wide, so that both seconds with nine
 // places and nanoseconds since 1970 are exact.
 pub type Time = i128
@@ -35,10 +37,82 @@ pub table Problem | message: Str {
 
 pub data BadLine { line: Int, problem: Problem }
 
+spec fn is_fault_of(said: format.Meaning, file: [u8], fault: Fault) -> Bool {
+  said is :fault(name, time, page) and name == file and time == fault.time and page == fault.page
+}
+
+spec fn is_window_of(said: format.Meaning, file: [u8], window: Window) -> Bool {
+  said is :window(name, time, first_page, length)
+    and name == file
+    and time == window.time
+    and first_page == window.first_page
+    and length == window.length
+}
+
+// Whether all that the file has comes from lines that name it, with none of them taken twice.
+spec fn comes_from(lines: [List<u8>], file: FileTrace) -> Bool {
+  file.faults.size + file.windows.size > 0
+    and (every i, fault in file.faults {
+      1 <= fault.line <= lines.size
+        and is_fault_of(meaning(lines[fault.line - 1]), file.name, fault)
+        and every j in 0..i { file.faults[j].line < fault.line }
+    })
+    and every i, window in file.windows {
+      1 <= window.line <= lines.size
+        and is_window_of(meaning(lines[window.line - 1]), file.name, window)
+        and every j in 0..i { file.windows[j].line < window.line }
+    }
+}
+
+// Whether line number `line`, which says this, has reached its file.
+spec fn has_line(files: [FileTrace], line: Int, said: format.Meaning) -> Bool {
+  match said {
+    :nothing => true
+    :bad => false
+    :fault(name, _, _) => any file in files {
+      file.name == name and any fault in file.faults { fault.line == line }
+    }
+    :window(name, _, _, _) => any file in files {
+      file.name == name and any window in file.windows { window.line == line }
+    }
+  }
+}
+
 // Returns the trace's files in the order of their names. Fails at the first bad line.
 pub fn parse(contents: [u8]) -> List<FileTrace> {
+  spec lines = lines_in(contents)
+  claim if succeeds {
+    every file in result { comes_from(lines, file) }
+  }
+
+  claim if succeeds {
+    every i, text in lines { has_line(result, i + 1, meaning(text)) }
+  }
+
+  claim if succeeds {
+    every i, file in result {
+      every j in 0..i { result[j].name < file.name }
+    }
+  }
+
+  claim if succeeds { result.sum(file => file.faults.size) == fault_count(lines) }
+  claim if succeeds { result.sum(file => file.windows.size) == window_count(lines) }
+  claim if fails BadLine(bad) {
+    lines.find_where(text => meaning(text) is :bad) == bad.line - 1
+  }
+
   var files = List<FileTrace>(), positions = Map<Text, Size>(), line = 0
   for bytes in (contents.strip_prefix("\u{feff}") else contents).split('\n') {
+    invariant 0 <= line <= lines.size and _rest.remaining() == lines[line..]
+    invariant every at, file in files { positions.get(file.name) == at }
+    invariant every name, at in positions { at < files.size and files[at].name == name }
+    invariant every file in files { comes_from(lines[..line], file) }
+    invariant every i in 0..line { has_line(files, i + 1, meaning(lines[i])) }
+    invariant files.sum(file => file.faults.size) == fault_count(lines[..line])
+    invariant files.sum(file => file.windows.size) == window_count(lines[..line])
+
+    prove bytes == lines[line]
+    proof format.counts_after(lines, line)
     line += 1
     text = bytes.trim()
     if text.is_empty() or text.starts_with("#") { continue }
@@ -61,6 +135,15 @@ type Event = fault(Fault) | window(Window)
 
 // Reads words from both ends, so that the file name between them may have spaces.
 fn parse_line(line: Int, bytes: [u8]) -> (Str, Event) {
+  spec said = format.meaning_of_words(bytes)
+  claim fails == (said is :bad)
+  claim if succeeds {
+    match result.1 {
+      :fault(fault) => fault.line == line and is_fault_of(said, result.0, fault)
+      :window(window) => window.line == line and is_window_of(said, result.0, window)
+    }
+  }
+
   var rest = bytes.utf8() else fail Problem.not_text
   time_word = cut_first_word(edit rest)
   last_word = cut_last_word(edit rest)
@@ -84,6 +167,8 @@ fn parse_line(line: Int, bytes: [u8]) -> (Str, Event) {
 const blank = ascii_set(" \t")
 
 fn cut_first_word(edit rest: Str) -> Str {
+  claim result == format.first_word(old rest) and rest == format.without_first_word(old rest)
+
   end = rest.find_in(blank) else rest.size
   word = rest[..end]
   rest = rest[end..].trim_start()
@@ -91,22 +176,35 @@ fn cut_first_word(edit rest: Str) -> Str {
 }
 
 fn cut_last_word(edit rest: Str) -> Str {
+  claim result == format.last_word(old rest) and rest == format.without_last_word(old rest)
+
   start = (rest.bytes.find_last_where(byte => blank.has(byte)) else -1) + 1
   word = rest[start..]
   rest = rest[..start].trim_end()
   word
 }
 
-fn parse_page(word: Str) -> Page? { Page.of(try word.to_u64()) }
+fn parse_page(word: Str) -> Page? {
+  claim result == format.page_in(word)
 
-fn parse_length(word: Str) -> Length? { Length.of(try word.to_u64()) }
+  Page.of(try word.to_u64())
+}
+
+fn parse_length(word: Str) -> Length? {
+  claim result == format.length_in(word)
+
+  Length.of(try word.to_u64())
+}
 
 fn parse_time(word: Str) -> Time? {
+  claim result == format.time_in(word)
+
   (whole, places) = word.cut('.')
   time = i128(try whole.to_u64()) * time_scale
   digits = places else return time
   if not 1 <= digits.size <= time_places { return none }
-  time + i128(try digits.pad_end(time_places, '0').to_u64())
+  fraction = try digits.to_u64()
+  time + i128(fraction) * Int(10).pow(time_places - digits.size)
 }
 
 // Returns a time as a trace would have it, with no zeros at the end of its decimal places.
