@@ -1,3 +1,4 @@
+import ./model
 import ./trace
 
 fn report_of(text: Str) -> FileReport { analyze_file(trace.parse(text)[0]) }
@@ -30,48 +31,19 @@ test "of two windows with the same time, the later line wins" {
   expect report.windows.map(it => it.served.size) == [0, 1]
 }
 
-// Small numbers, so that windows overlap and times tie.
-type Small = Int where 0 <= it <= 7
-data Line { time: Small, page: Small, extra_pages: Small? }
-
-// The spec's rule, one pair of lines at a time. Returns the index of the fault's window.
-fn plain_winner(lines: [Line], fault: Line) -> Int? {
-  var winner: Int? = none
-  for i, line in lines {
-    extra_pages = line.extra_pages else continue
-    if line.time >= fault.time or not line.page <= fault.page <= line.page + extra_pages {
-      continue
+test "each file's report matches a plain reading of the spec" (lines: List<model.Line>) {
+  files = trace.parse(model.trace_of(lines))
+  plain_files = model.plain_files(lines)
+  expect files.map(file => copy file.name) == plain_files.map(file => copy file.name)
+  for i, file in plain_files {
+    report = analyze_file(files[i])
+    expect lines_of(report.uncredited) == file.uncredited.map(fault => fault.number)
+    expect report.windows.size == file.windows.size
+    for j, plain in file.windows {
+      found = report.windows[j]
+      expect found.window.line == plain.event.number
+      expect lines_of(found.served) == plain.served.map(fault => fault.number)
+      expect found.used == plain.used and found.wasted == plain.length - plain.used
     }
-
-    if winner is some(best) and lines[best].time > line.time { continue }
-    winner = i
-  }
-
-  winner
-}
-
-test "the report matches a plain reading of the spec" (lines: List<Line>) {
-  text = lines
-    .map(line => match line.extra_pages {
-      some(extra) => "{line.time} a window {line.page} {extra + 1}"
-      none => "{line.time} a fault {line.page}"
-    })
-    .join("\n")
-
-  report = analyze_file(trace.parse(text).first() else return)
-  var faults_won = Map<Int?, List<Int>>()
-  for i, line in lines {
-    if line.extra_pages is none {
-      faults_won.get_or_insert(plain_winner(lines, line), []).push(i + 1)
-    }
-  }
-
-  expect lines_of(report.uncredited).sorted() == (faults_won.get(none) else [])
-  expect report.windows.size == lines.count(line => line.extra_pages is not none)
-  for window in report.windows {
-    expected = faults_won.get(window.window.line - 1) else []
-    used = Set.of(expected.map(line => lines[line - 1].page)).size
-    expect lines_of(window.served).sorted() == expected
-    expect window.used == used and window.wasted == window.window.length - used
   }
 }

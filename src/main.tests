@@ -4,6 +4,7 @@ import tasks
 import server/scenarios {
   Reply, anonymous, becomes_true, checkpoint, count_files_containing, power_loss, start, wait,
 }
+import ./model { Event, PlainFile }
 
 with scenarios
 
@@ -214,6 +215,63 @@ test "a file's page has its windows, what each served, and what none covered" {
       "2/files/1", "1/files/0", "1/files/3", "1/files/1/windows/0", "1/files/2/windows/2",
     ] {
       expect anonymous().get("/runs/{path}").status() == 404
+    }
+  })
+}
+
+// The cards at the top of a run's page or a file's, apart from the rates.
+fn expect_totals(page: Str, files: [PlainFile]) {
+  windows = files.flat_map(file => copy file.windows)
+  credited = windows.sum(window => window.served.size)
+  uncredited = files.sum(file => file.uncredited.size)
+  prefetched = windows.sum(window => window.length)
+  used = windows.sum(window => window.used)
+  expect page.contains(
+    "Faults {credited + uncredited} Credited {credited} Uncredited {uncredited} Use rate"
+  )
+  expect page.contains(
+    "Prefetched pages {prefetched} Used pages {used} Wasted pages {prefetched - used} "
+      + "Windows {windows.size} Unused windows {windows.count(it => it.served.is_empty())} "
+  )
+}
+
+fn fault_table(faults: [Event]) -> Text {
+  if faults.is_empty() { return "There are none." }
+  rows = faults.map(fault => "{fault.number} {fault.line.time.shown} {fault.line.page}")
+  "Line Time Page {rows.join(" ")}"
+}
+
+// Few enough that every list fits on one page.
+type ShortTrace = List<model.Line> where it.size <= 30
+
+test "the pages of any trace match a plain reading of the spec" (lines: ShortTrace) {
+  set_time_limit(120s)
+  with_server(() => {
+    add_run("other", sample)
+    add_run("drawn", model.trace_of(lines))
+    files = model.plain_files(lines)
+    expect_totals(text_of("/runs/2"), files)
+    expect anonymous().get("/runs/2/files/{files.size + 1}").status() == 404
+    for i, file in files {
+      path = "/runs/2/files/{i + 1}"
+      page = text_of(path)
+      expect page.contains("› drawn {file.name} Hit rate")
+      expect_totals(page, [file])
+      expect text_of("{path}/uncredited").ends_with(fault_table(file.uncredited))
+      expect anonymous().get("{path}/windows/{file.windows.size + 1}").status() == 404
+      for j, window in file.windows {
+        Event { number, line } = window.event
+        pages = "{line.page}–{line.page + window.length - 1}"
+        wasted = window.length - window.used
+        expect page.contains(
+          " {j + 1} {number} {line.time.shown} {pages} {window.length} {window.used} {wasted} "
+        )
+        expect text_of("{path}/windows/{j + 1}").ends_with(
+          "Line {number} Time {line.time.shown} Pages {pages} Length {window.length} "
+            + "Used pages {window.used} Wasted pages {wasted} "
+            + "Faults served {fault_table(window.served)}"
+        )
+      }
     }
   })
 }
