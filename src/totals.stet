@@ -27,12 +27,26 @@ fn share(part: Int, whole: Int) -> F64? {
   if whole == 0 { none } else { F64(part) / F64(whole) }
 }
 
+// Whether these are the sums over a file's report. `file_totals_are_right` says what they then
+// mean.
+pub spec fn add_up(report: FileReport, totals: Totals) -> Bool {
+  opaque
+  totals.credited == report.windows.sum(window => window.served.size)
+    and totals.uncredited == report.uncredited.size
+    and totals.windows == report.windows.size
+    and totals.unused_windows == report.windows.count(window => window.served.is_empty())
+    and totals.used == report.windows.sum(window => window.used)
+    and totals.wasted == report.windows.sum(window => window.wasted)
+}
+
 pub fn of_file(report: FileReport) -> Totals {
+  claim add_up(report, result)
+
   Totals {
     credited: report.windows.sum(window => window.served.size),
     uncredited: report.uncredited.size,
     windows: report.windows.size,
-    unused_windows: report.windows.count(window => window.used == 0),
+    unused_windows: report.windows.count(window => window.served.is_empty()),
     used: report.windows.sum(window => window.used),
     wasted: report.windows.sum(window => window.wasted),
   }
@@ -61,9 +75,9 @@ spec fn are_totals_of(file: FileTrace, report: FileReport, totals: Totals) -> Bo
 }
 
 // What a file's page and the list of files show.
-pub proof fn file_totals_are_right(file: FileTrace) {
+pub proof fn file_totals_are_right(file: FileTrace, totals: Totals) {
   claim if analysis.analyze_file(file) returns report {
-    if of_file(report) returns totals { are_totals_of(file, report, totals) }
+    if add_up(report, totals) { are_totals_of(file, report, totals) }
   }
 }
 

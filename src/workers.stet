@@ -10,8 +10,8 @@ import server/http
 import server/rules
 import server/store
 import server/work_queue
-import ./results { NotWaiting, rows_per_change }
-import ./state { State, Status, Summary, database }
+import ./results { NotWaiting, Progress, rows_per_change }
+import ./state { State, Status, database }
 import ./totals { TraceReport }
 import ./trace { BadLine }
 
@@ -89,7 +89,7 @@ fn wait_for_worker(id: Int) -> TryEnd {
 }
 
 fn analyze(id: Int) -> TryEnd {
-  status = tasks.isolated(() => save_results(id)) catch e {
+  tasks.isolated(() => save_results(id)) catch e {
     match e {
       NotWaiting(_) => return :finished
       error.Error(failure) => fail failure
@@ -101,7 +101,6 @@ fn analyze(id: Int) -> TryEnd {
     }
   }
 
-  finish(id, status)
   :finished
 }
 
@@ -109,21 +108,17 @@ fn finish(id: Int, status: Status) {
   database.change(rules.no_caller(), (state, _) => state.finish_run(id, status))
 }
 
-// Saves the run's rows, and returns the status that it should then have.
-fn save_results(id: Int) -> Status {
-  report = read_report(id) catch BadLine(bad) { return :refused(bad) }
+// Leaves the run analyzed or refused.
+fn save_results(id: Int) {
+  report = read_report(id) catch BadLine(bad) { return finish(id, :refused(bad)) }
 
-  // An earlier try may have left rows, even from a release that analyzed differently.
-  while not database.change(
-    rules.no_caller(),
-    (state, _) => results.remove_rows(edit state, id, rows_per_change),
-  ) {}
-
-  results.each_batch(id, report, rows_per_change, batch => {
-    database.change(rules.no_caller(), (state, _) => results.add_rows(edit state, id, batch))
-  })
-
-  :analyzed(Summary { files: report.files.size, totals: report.totals })
+  var progress = Progress.clearing
+  while progress is not :done {
+    progress = database.change(
+      rules.no_caller(),
+      (state, _) => results.save_batch(edit state, id, report, progress, rows_per_change),
+    )
+  }
 }
 
 fn read_report(id: Int) -> Frozen<TraceReport> {
