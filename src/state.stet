@@ -1,4 +1,6 @@
 // The stored data, and the rules that every change to it follows.
+import codec
+import sha256 { Sha256 }
 import server/attachments
 import server/saved_state { Tx }
 import server/store
@@ -106,9 +108,16 @@ fn State.may_change_row(self, id: Int, is_removal: Bool) -> Bool {
   @is_waiting(id) or (is_removal and not @runs.has(id))
 }
 
-fn State.has_right_chunks(self, id: Int) -> Bool {
-  size = if @runs.get(id) is some(run) and run.status is :waiting { run.trace.blob.size } else { 0 }
-  @inbox.count_under(id) == size.ceil_div(chunk_bytes)
+// Whether the inbox has the very bytes that were uploaded if the run is waiting, and otherwise
+// none.
+fn State.has_right_copy(self, id: Int) -> Bool {
+  if @runs.get(id) is some(run) and run.status is :waiting {
+    var hash = Sha256.new()
+    for row in @inbox.all().under(id) { row.read(chunk => hash.add(chunk)) }
+    codec.hex(hash.digest()) == run.trace.sha256
+  } else {
+    @inbox.count_under(id) == 0
+  }
 }
 
 fn State.has_all_rows(self, id: Int, summary: Summary) -> Bool {
@@ -134,7 +143,7 @@ pub State is saved_state.Stored {
       keeps_traces and before.last_run_id <= last_run_id,
     )
 
-    keeps_inbox = runs.all_changes(before.runs, (id, _, _) => after.has_right_chunks(id))
+    keeps_inbox = runs.all_changes(before.runs, (id, _, _) => after.has_right_copy(id))
       and inbox.all_changes(
         before.inbox,
         (key, _, _) => before.is_waiting(key.0) != after.is_waiting(key.0),

@@ -79,6 +79,8 @@ test "the inbox has just the traces that are waiting" {
   trace = "a".repeat(chunk_bytes) + "b"
   expect not allows(State {}, state => _ = state.add_run(new_run(trace), "a"))
 
+  expect allows(State {}, state => _ = state.add_run(new_run(trace), trace))
+
   var before = State {}
   id = before.add_run(new_run(trace), trace)
   expect before.waiting_trace(id) == copy trace.bytes
@@ -89,4 +91,10 @@ test "the inbox has just the traces that are waiting" {
 
   before.finish_run(id, :stopped)
   expect before.waiting_trace(id) is none
+}
+
+test "the inbox's copy has to be the trace that was uploaded, byte for byte" {
+  (first, second) = ("a".repeat(chunk_bytes), "b".repeat(chunk_bytes))
+  wrong = each(second + first + "c", first + second + "d", first + second + "cc")
+  expect not allows(State {}, state => _ = state.add_run(new_run(first + second + "c"), wrong))
 }
