@@ -33,6 +33,7 @@ fn delete(_: Anyone<NoLimit>, request: Request, id: Int) -> Response {
 }
 
 fn sweep(edit state: State, edit tx: Tx, run: Int) {
+  if state.runs.has(run) { panic("only a deleted run has a sweep") }
   tx.allow_when_full()
   if results.remove_rows(edit state, run, results.rows_per_change) {
     state.sweeps.remove(run)

@@ -126,11 +126,15 @@ fn State.has_all_rows(self, id: Int, summary: Summary) -> Bool {
     and @faults.count_under(id) == summary.totals.faults()
 }
 
+fn State.has_no_rows(self, id: Int) -> Bool {
+  @files.count_under(id) == 0 and @windows.count_under(id) == 0 and @faults.count_under(id) == 0
+}
+
 pub State is saved_state.Stored {
   keeps_files = true
 
   fn rules(before: State, after: State, edit tx: Tx) {
-    State { runs, last_run_id, inbox, files, windows, faults, sweeps: _ } = after
+    State { runs, last_run_id, inbox, files, windows, faults, sweeps } = after
 
     keeps_traces = runs.all_changes(before.runs, (id, old_run, new_run) => {
       run = new_run else return true
@@ -138,10 +142,11 @@ pub State is saved_state.Stored {
       before.last_run_id < id <= last_run_id
     })
 
-    tx.guard_rule(
+    kept_traces = tx.keeps_rule(
       "a run's id always means the same trace",
       keeps_traces and before.last_run_id <= last_run_id,
     )
+    proved require kept_traces
 
     keeps_inbox = runs.all_changes(before.runs, (id, _, _) => after.has_right_copy(id))
       and inbox.all_changes(
@@ -181,6 +186,17 @@ pub State is saved_state.Stored {
         (key, _, row) => before.may_change_row(key.0, row is none),
       )
 
-    tx.guard_rule("a finished run's results never change", keeps_outcomes and keeps_rows)
+    kept_results =
+      tx.keeps_rule("a finished run's results never change", keeps_outcomes and keeps_rows)
+    proved require kept_results
+
+    are_swept = runs.all_changes(before.runs, (id, _, run) => run is not none or sweeps.has(id))
+      and sweeps.all_changes(
+        before.sweeps,
+        (id, _, time) => time is not none or after.has_no_rows(id),
+      )
+
+    kept_sweeps = tx.keeps_rule("a deleted run has a sweep until its rows are gone", are_swept)
+    proved require kept_sweeps
   }
 }

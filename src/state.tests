@@ -69,10 +69,22 @@ test "a finished run's results never change" {
 test "a deleted run can lose its rows, but not gain any" {
   var before = with_rows()
   mark_analyzed(edit before)
-  expect allows(before, state => state.runs.remove(1))
-  before.runs.remove(1)
+  expect allows(before, state => state.delete_run(1, Moment.epoch()))
+  before.delete_run(1, Moment.epoch())
   expect allows(before, state => state.files.remove((1, 1)))
   expect not allows(before, state => state.files.insert((1, 2), a_file))
+}
+
+test "a deleted run has a sweep until its rows are gone" {
+  var before = with_rows()
+  expect not allows(before, state => state.runs.remove(1))
+
+  before.delete_run(1, Moment.epoch())
+  kept = each("files", "windows", "faults", "nothing")
+  if kept != "files" { before.files.remove((1, 1)) }
+  if kept != "windows" { before.windows.remove((1, 1, 1)) }
+  if kept != "faults" { before.faults.remove((1, 1, no_window, 1)) }
+  expect allows(before, state => state.sweeps.remove(1)) == (kept == "nothing")
 }
 
 test "the inbox has just the traces that are waiting" {
@@ -86,7 +98,11 @@ test "the inbox has just the traces that are waiting" {
   expect before.waiting_trace(id) == copy trace.bytes
   expect allows(before, state => state.finish_run(id, :stopped))
   expect allows(before, state => state.delete_run(id, Moment.epoch()))
-  expect not allows(before, state => state.runs.remove(id))
+  expect not allows(before, state => {
+    state.runs.remove(id)
+    state.sweeps.put(id, Moment.epoch())
+  })
+
   expect not allows(before, state => state.inbox.put((id, 1), ['c']))
 
   before.finish_run(id, :stopped)
