@@ -1,8 +1,10 @@
 // These tests run the real server on a simulated network, disk and clock.
 import multipart
 import tasks
+import server/store
 import server/scenarios {
   Reply, anonymous, becomes_true, checkpoint, count_files_containing, power_loss, start, wait,
+  main_host,
 }
 import ./model { Event, PlainFile }
 
@@ -105,6 +107,7 @@ test "whatever fails, an upload that's sent again makes one run, with all of its
     expect finished(1).json_at("totals") == sample_totals
     expect anonymous().get("/runs/1/trace").body == sample
     expect anonymous().get("/api/runs/2").status() == 404
+    expect rows_after_power_loss() == sample_rows
   })
 }
 
@@ -363,6 +366,36 @@ test "a comparison needs two runs that have been analyzed" {
 
 fn delete(id: Int) -> Reply { anonymous().post("/runs/{id}/delete", "", :form) }
 
+data RowCounts {
+  inbox: Int = 0,
+  files: Int = 0,
+  windows: Int = 0,
+  faults: Int = 0,
+  sweeps: Int = 0,
+}
+
+// The rows of one analyzed `sample`.
+const sample_rows = RowCounts { files: 2, windows: 2, faults: 4 }
+
+// Cuts the power, counts all runs' rows on the disk, and then starts the server again.
+fn rows_after_power_loss() -> RowCounts {
+  power_loss()
+  counts = main_host().run_function(() => {
+    with saved_state.Store = saved_state_disk.open_in(database, "data") {
+      store.read_state(database.state(), state => RowCounts {
+        inbox: state.inbox.size(),
+        files: state.files.size(),
+        windows: state.windows.size(),
+        faults: state.faults.size(),
+        sweeps: state.sweeps.size(),
+      })
+    }
+  })
+
+  start([])
+  counts
+}
+
 test "a deleted run is gone, with its trace, and other runs stay" {
   with_server(() => {
     since = checkpoint()
@@ -380,6 +413,7 @@ test "a deleted run is gone, with its trace, and other runs stay" {
     expect upload("new", "").int_at("id") == 3
     wait(24h, jumps: 24)
     expect count_files_containing("1 old.db fault 0") == 0
+    expect rows_after_power_loss() == sample_rows
   })
 }
 
@@ -395,6 +429,24 @@ test "a run that's deleted during its analysis stays deleted, and holds up no ot
     expect finished(2).json_at("totals") == sample_totals
     expect becomes_true(1m, () => since.was_logged("run 1 has no rows left"))
     expect not since.was_logged("results never change")
+    expect rows_after_power_loss() == sample_rows
+  })
+}
+
+test "whatever fails, a deleted run's rows are swept away, and no others" {
+  with_server(() => {
+    add_run("doomed", "1 a window 0 1\n2 a fault 0\n3 b fault 0")
+    add_run("kept", sample)
+    simulate(() => {
+      _ = delete(1)
+      wait(1s)
+    })
+
+    // The call may have been cut off before it deleted anything.
+    if anonymous().get("/api/runs/1").status() != 404 { expect delete(1).status() == 303 }
+    wait(1m)
+    expect finished(2).json_at("totals") == sample_totals
+    expect rows_after_power_loss() == sample_rows
   })
 }
 
