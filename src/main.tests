@@ -111,16 +111,24 @@ test "whatever fails, an upload that's sent again makes one run, with all of its
   })
 }
 
-test "an analysis that runs out of memory once is tried again" {
+test "an analysis that's stopped once, at any point, is tried again" {
   with_server(() => {
     since = checkpoint()
-    simulate(replay: "task_panic(Disk.sync_yielding, 8)", () => {
-      _ = upload("run", sample)
+    client = anonymous().with_header("idempotency-key", "key")
+    simulate(only: [:task_panic], () => {
+      _ = client.post("/api/runs?name=run", sample, :text)
       wait(1s)
     })
 
-    expect since.was_logged("the analysis of run 1 was stopped")
+    // The fault may have stopped the upload instead. If it never stops the analysis, the summary
+    // says that this `expect` wasn't reached.
+    if since.was_logged("the analysis of run 1 was stopped") {
+      expect finished(1).json_at("totals") == sample_totals
+    }
+
+    expect client.post("/api/runs?name=run", sample, :text).int_at("id") == 1
     expect finished(1).json_at("totals") == sample_totals
+    expect rows_after_power_loss() == sample_rows
   })
 }
 

@@ -88,8 +88,10 @@ fn wait_for_worker(id: Int) -> TryEnd {
   if is_small { work_queue.call(SmallTraces, id) } else { work_queue.call(LargeTraces, id) }
 }
 
-fn analyze(id: Int) -> TryEnd {
-  tasks.isolated(() => save_results(id)) catch e {
+fn analyze(id: Int) -> TryEnd { make_try(id, () => save_results(id)) }
+
+fn make_try(id: Int, work: concurrent fn() fails NotWaiting | error.Error) -> TryEnd {
+  tasks.isolated(work) catch e {
     match e {
       NotWaiting(_) => return :finished
       error.Error(failure) => fail failure

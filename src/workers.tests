@@ -1,0 +1,100 @@
+// These tests run the real queue, retries and store, with a worker whose first tries go wrong.
+import sim
+import streams
+import system { FakeDisk }
+import server/attachments
+import server/saved_state
+import server/saved_state_disk
+import ./state { Run }
+
+with Fs, Disk, FileInfo, FileControl = FakeDisk.new()
+
+// A try that panics in a change has saved a row first, as one that ran out of memory might have.
+type Mishap = panics | panics_in_change | disk_is_full
+
+data Outcome { status: Status, tries: Int, inbox_rows: Int, fault_rows: Int }
+
+type TryCount { count: Int = 0 }
+
+fn TryCount.next(edit self) -> Int {
+  @count += 1
+  @count
+}
+
+fn TryCount.so_far(self) -> Int { @count }
+
+shared port Tries = TryCount { next, so_far }
+
+fn add_waiting_run(contents: Str) -> Int {
+  var at: Size = 0
+  attachments.create(
+    rules.no_caller(),
+    "everyone",
+    database.upload_folder(),
+    contents.size,
+    () => streams.next_from(contents, edit at),
+    database,
+    (state, tx, trace) => state.add_run(Run { name: "run", uploaded: tx.now, trace }, contents),
+  )
+}
+
+fn go_wrong(id: Int, mishap: Mishap) {
+  match mishap {
+    :panics => panic("on purpose")
+    :panics_in_change => {
+      stray = trace.Fault { line: 9, time: 0, page: 0 }
+      database.change(rules.no_caller(), (state, _) => state.faults.put((id, 9, 9, 9), stray))
+      database.change(rules.no_caller(), (state, _) => if state.runs.has(id) {
+        panic("on purpose")
+      })
+    }
+    :disk_is_full => fail error.new(507)
+  }
+}
+
+// Analyzes a trace that has one fault. Each of the first tries meets one of the mishaps.
+fn outcome_after(mishaps: [Mishap]) -> Outcome {
+  sim.allow_panics(mishaps.size)
+  with saved_state.Store = saved_state_disk.open_in(database, "data"),
+      SmallTraces = work_queue.new(1),
+      LargeTraces = work_queue.new(1),
+      Tries = TryCount {} {
+    id = add_waiting_run("1 a fault 0")
+    _ = tasks.race(
+      () => queue_until_finished(id),
+      () => work_queue.worker(SmallTraces, _ => make_try(id, () => {
+        if mishaps.get(Tries.next() - 1) is some(mishap) { go_wrong(id, mishap) }
+        save_results(id)
+      })),
+    )
+
+    try_count = Tries.so_far()
+    store.read_state(database.state(), state => Outcome {
+      status: (state.runs.get(id) else panic("the run was added")).status,
+      tries: try_count,
+      inbox_rows: state.inbox.size(),
+      fault_rows: state.faults.size(),
+    })
+  }
+}
+
+test "an analysis that panics up to four times is tried again" {
+  panics: Size = each(0, 1, 4)
+  outcome = outcome_after(List.filled(panics, each(Mishap.panics, :panics_in_change)))
+  expect outcome.status is :analyzed(summary) and summary.totals.uncredited == 1
+  expect outcome.tries == panics + 1 and outcome.inbox_rows == 0 and outcome.fault_rows == 1
+}
+
+test "an analysis that panics five times is stopped" {
+  outcome = outcome_after(List.filled(5, each(Mishap.panics, :panics_in_change)))
+  expect outcome.status is :stopped and outcome.tries == 5 and outcome.inbox_rows == 0
+}
+
+test "a failure that may pass neither counts as a stop nor starts the count again" {
+  mishaps = List.filled(4, Mishap.panics) + List.filled(10, Mishap.disk_is_full)
+  if each(false, true) {
+    expect outcome_after(mishaps + [Mishap.panics]).status is :stopped
+  } else {
+    expect outcome_after(mishaps).status is :analyzed(_)
+  }
+}
