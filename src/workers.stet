@@ -112,6 +112,15 @@ fn finish(id: Int, status: Status) {
 
 // Leaves the run analyzed or refused.
 fn save_results(id: Int) {
+  // What's saved for a run is that run's report, and a refusal names that run's bad line.
+  claim before results.save_batch(_, run, saved, _, _) {
+    run == id and any read_report(asked) returned found { asked == id and saved == found }
+  }
+
+  claim before finish(run, status) {
+    run == id and status is :refused(bad) and read_report(id) failed BadLine(bad)
+  }
+
   report = read_report(id) catch BadLine(bad) { return finish(id, :refused(bad)) }
 
   var progress = Progress.clearing
@@ -124,6 +133,18 @@ fn save_results(id: Int) {
 }
 
 fn read_report(id: Int) -> Frozen<TraceReport> {
+  claim before trace.parse(given) {
+    any State.waiting_trace(_, asked) returned some(bytes) { asked == id and given == bytes }
+  }
+
+  claim before totals.analyze_trace(given) {
+    any trace.parse(_) returned files { given == files }
+  }
+
+  claim if succeeds {
+    any totals.analyze_trace(_) returned report { result == report }
+  }
+
   contents = store.read_state(database.state(), state => state.waiting_trace(id))
     else fail NotWaiting {}
   cores.compute(() => Frozen.of(totals.analyze_trace(trace.parse(contents))))
