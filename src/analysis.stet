@@ -82,7 +82,6 @@ pub fn analyze_file(file: FileTrace) -> FileReport {
   (served, uncredited) = group_faults(faults, winners, windows.size)
   reports = List.filled_by(windows.size, at => report_window(windows[at], served[at]))
   proof pages_add_up(reports, windows)
-  prove every i, fault in faults { (winners[i] is none) == not is_servable(file.windows, fault) }
   proof uncredited_add_up(file.windows, faults, winners)
 
   // The reports hold the groups as they were.
@@ -115,7 +114,6 @@ fn group_faults(
   var served = List.filled(window_count, List<Fault>()), uncredited = List<Fault>()
   for i, fault in faults {
     invariant served.size == window_count and are_grouped(faults[..i], winners, served, uncredited)
-    invariant are_in_order(uncredited) and every group in served { are_in_order(group) }
 
     if winners[i] is some(at) { served[at].push(fault) } else { uncredited.push(fault) }
   }

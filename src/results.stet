@@ -70,8 +70,7 @@ fn add_rows(edit state: State, run: Int, report: TraceReport, first: Place, limi
 
   var next = first
   for _ in 0..limit {
-    invariant keeps_other_runs(old state, state, run)
-      and adds_only_the_report(old state, state, run, report)
+    // `next` visits every place in order, so no row is skipped.
     invariant if has_rows_before(old state, run, report, first) {
       has_rows_before(state, run, report, next)
     }

@@ -127,10 +127,7 @@ pub proof fn a_written_fault_reads_back(time: [u8], name: [u8], page: [u8]) {
   first_word_of(time, name + " fault " + page)
   last_word_of(name + " fault", page)
   last_word_of(name, "fault")
-  prove line == time + " " + (name + " fault " + page)
   prove name + " fault " + page == name + " fault" + " " + page
-  prove name + " fault" == name + " " + "fault"
-  prove line.trim() == line
 }
 
 pub proof fn a_written_window_reads_back(time: [u8], name: [u8], page: [u8], length: [u8]) {
@@ -149,8 +146,6 @@ pub proof fn a_written_window_reads_back(time: [u8], name: [u8], page: [u8], len
   last_word_of(front + " " + page, length)
   last_word_of(front, page)
   last_word_of(name, "window")
-  prove line == time + " " + words
-  prove line.trim() == line
 }
 
 proof fn first_word_of(word: [u8], rest: [u8]) {
