@@ -19,6 +19,7 @@
 4. I never see results for part of a trace, and the results that I've seen never change.
 5. A trace that the server accepted is kept byte for byte until it's deleted. Even after a crash, it
    gets analyzed, or I'm told why it can't be.
+6. Deleting a run removes all of its rows, even after a crash, and none of another run's.
 
 ## Other rules
 - A page number is below 2^62, a window has 1 to 2^32 pages, a time is below 2^64 with no sign, and

@@ -46,22 +46,54 @@ large, give the server 4 GB.
 
 ## What's proved, and what isn't
 
-Proved, for any faults and windows that have been read from a trace (src/analysis.stet and
-src/totals.stet):
+Proved about reading a trace, for any bytes (src/trace.stet, against the format in
+src/trace_format.stet):
+- Each fault line and window line reaches the analysis exactly once, under the file that it names,
+  with its line number, its exact time and its pages. Nothing else does. Each file comes once, in
+  byte order.
+- A trace is refused only if it has a bad line, and then always, with the number of the first one.
+- A line that's written as above, with single spaces and within the limits, means what was written,
+  whatever words its file's name has.
+
+Proved about the analysis (src/analysis.stet and src/totals.stet):
 - Each fault is listed exactly once, under one window or as uncredited. Its window covers its page
   and was issued before it, and no later window could have served it. It's uncredited only if no
   window could.
-- A trace's credited and uncredited faults add up to its number of faults.
 - A window's used pages are the different pages of the faults that it served, and its used and wasted
-  pages add up to its length. A trace's totals of those pages are the sums over its windows.
+  pages add up to its length.
+- Each window is listed once. Windows and faults are in order of time, and then of line.
+- A file's totals count its credited and uncredited faults, its windows, those that served no fault,
+  and their used and wasted pages. A trace's totals count the same over all of its files, so its
+  credited and uncredited faults add up to its number of fault lines.
 
-Checked at run time, on every change to the data (src/state.stet):
-- A run counts as analyzed only once it has as many saved files, windows and faults as its totals
-  say. From then on its results can't change, until it's deleted.
+Proved about saving (src/results.stet and src/workers.stet):
+- A worker saves the analysis of the copy that it read of that run's trace.
+- A batch writes only that analysis's rows, each under its own file and window, and leaves other
+  runs' rows alone.
+- If each batch goes on from where the last one ended, and nothing else changes the run in between,
+  the run is marked as analyzed with exactly those rows and totals. That the worker's loop does go
+  on like that, and ends, is only tested.
+
+Proved for every route and job, and also checked on every change to the data (src/state.stet):
 - A run's id always means the same trace.
+- Once a run is analyzed, refused or stopped, its status and results can't change until it's deleted.
+- A deleted run stays on the list of those to sweep until all of its rows are gone.
+
+These proofs are about calls that return, so they don't rule out a panic or running out of memory.
+Those about stored data take the store's word for how its tables work.
+
+Checked at run time, on every change to the data, but not proved (src/state.stet):
+- The copy of a trace that's kept for its worker has the upload's SHA-256, and stays as it is while
+  the run waits.
+- A run counts as analyzed only once it has as many saved files, windows and faults as its totals
+  say. That also covers two tries that overlap.
 
 Only tested:
-- Reading a trace's lines and sorting them into files, saving each result in the right place, the
-  rates, the counts of windows, and all that the pages and the JSON show.
+- All that the pages and the JSON show, including the rates and why a line is bad. Drawn traces with
+  several files and decimal times are uploaded, and their run, file, window and fault pages are
+  compared with a plain reading of the spec.
+- Putting the worker's copy back together from its chunks, and downloading a trace.
 - That an accepted trace is kept and analyzed despite crashes, power failures and a full disk, with
   uploads and deletions at the same time, and at the largest size.
+- That an analysis which panics or runs out of memory is tried again, and is `stopped` the fifth time.
+- That a sweep does run, and leaves none of a deleted run's rows in the tables on disk.
