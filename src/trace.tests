@@ -59,6 +59,11 @@ test "a bad line is named, with what's wrong" {
     is none
 }
 
+test "a trace whose lines end with just a carriage return is refused" {
+  first = each("1 a window 0 4", "# a comment")
+  expect parse("{first}\r2 a fault 0\r3 a fault 1\r") fails BadLine { line: 1, .. }
+}
+
 expect time_text(0) == "0" and time_text(10_050_000_000) == "10.05"
 
 test "a window reads back as it was written" (
