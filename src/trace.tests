@@ -64,6 +64,34 @@ test "a trace whose lines end with just a carriage return is refused" {
   expect parse("{first}\r2 a fault 0\r3 a fault 1\r") fails BadLine { line: 1, .. }
 }
 
+table Written | text: Str {
+  fault       | "1 a fault 2"
+  window      | "1 a window 2 3"
+  comment     | "# 1 a fault 2"
+  blank       | ""
+}
+
+table Ending | text: Str | has_line_feed: Bool {
+  unix       | "\n"      | true
+  windows    | "\r\n"    | true
+  doubled    | "\r\r\n"  | true
+  reversed   | "\n\r"    | true
+  old_mac    | "\r"      | false
+}
+
+test "however its lines end, a trace is either counted in full or refused" (
+  lines: List<(Written, Ending)>,
+) {
+  files = parse(lines.map(((line, ending)) => "{line.text}{ending.text}").join("")) catch _ {
+    expect lines.any(((_, ending)) => not ending.has_line_feed)
+    return
+  }
+
+  expect files.sum(file => file.faults.size) == lines.count(((line, _)) => line is :fault)
+  expect files.sum(file => file.windows.size) == lines.count(((line, _)) => line is :window)
+  expect files.all(file => file.name == "a")
+}
+
 expect time_text(0) == "0" and time_text(10_050_000_000) == "10.05"
 
 test "a window reads back as it was written" (
