@@ -31,9 +31,10 @@ second has the run's `status`: `waiting`, `analyzed` (with `totals`), `refused` 
     # TIME FILE fault PAGE
     10.000250 /data/orders.db fault 1
 
-Lines may be in any order, and blank lines and `#` comments are skipped. A time is in any one unit,
-with up to 9 decimal places. A file's name may have spaces. One bad line refuses the whole trace, and
-the run's page says which line and why.
+Lines may be in any order, and end with LF or CR LF. Those that are blank or begin with `#` are
+skipped. A time is in any one unit, with up to 9 decimal places. A file's name may have spaces, but
+no line may have a carriage return inside it. One bad line refuses the whole trace, and the run's
+page says which line and why.
 
 A fault is **credited** to the latest window in its file that covers its page and has an earlier
 time. A window's page is **used** if a fault on it was credited to that window, and is otherwise

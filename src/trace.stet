@@ -33,6 +33,7 @@ pub table Problem | message: Str {
   bad_file_name   | "its file name is longer than 4,096 bytes"
   bad_page        | "its page must be a whole number from 0 to 2^62 - 1"
   bad_length      | "its length must be a whole number from 1 to 2^32"
+  stray_return    | "it has a carriage return inside it, and lines must end with LF or CR LF"
 }
 
 pub data BadLine { line: Int, problem: Problem }
@@ -115,6 +116,11 @@ pub fn parse(contents: [u8]) -> List<FileTrace> {
     proof format.counts_after(lines, line)
     line += 1
     text = bytes.trim()
+    if text.has('\r') {
+      // What follows it may be more lines, which would pass for part of a name or a comment.
+      fail BadLine { line, problem: if text.utf8() is none { :not_text } else { :stray_return } }
+    }
+
     if text.is_empty() or text.starts_with("#") { continue }
     (name, event) = parse_line(line, text) catch problem { fail BadLine { line, problem } }
 

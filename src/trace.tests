@@ -54,14 +54,17 @@ test "a bad line is named, with what's wrong" {
   }
 
   expect problem_in("1 {"n".repeat(4_097)} fault 1") == :bad_file_name
-  expect problem_in([0xff]) == :not_text
+  expect problem_in([0xff]) == :not_text and problem_in([0xff, '\r', 0]) == :not_text
   expect problem_in("18446744073709551615.999999999 a window 4611686018427387903 4294967296")
     is none
 }
 
 test "a trace whose lines end with just a carriage return is refused" {
   first = each("1 a window 0 4", "# a comment")
-  expect parse("{first}\r2 a fault 0\r3 a fault 1\r") fails BadLine { line: 1, .. }
+  expect parse("{first}\r2 a fault 0\r3 a fault 1\r") fails BadLine {
+    line: 1,
+    problem: :stray_return,
+  }
 }
 
 table Written | text: Str {

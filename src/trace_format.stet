@@ -36,6 +36,7 @@ pub proof fn counts_after(lines: [List<u8>], at: Int) {
 pub spec fn meaning(line: [u8]) -> Meaning {
   opaque
   text = line.trim()
+  if text.has('\r') { return :bad }
   if text.size == 0 or text[0] == '#' { :nothing } else { meaning_of_words(text) }
 }
 
@@ -108,7 +109,7 @@ spec fn is_word(word: [u8]) -> Bool {
   word.size > 0 and every byte in word { not white_space.has(byte) }
 }
 
-// A name may hold anything, even words such as `fault`, so long as its ends aren't white space.
+// A name may hold any words, even `fault`, so long as its ends aren't white space.
 spec fn is_trimmed(text: [u8]) -> Bool {
   text.size > 0 and not white_space.has(text[0]) and not white_space.has(text[text.size - 1])
 }
@@ -117,7 +118,7 @@ spec fn is_trimmed(text: [u8]) -> Bool {
 pub proof fn a_written_fault_reads_back(time: [u8], name: [u8], page: [u8]) {
   spec line = time + " " + name + " fault " + page
 
-  require is_utf8(line) and is_name(name) and is_trimmed(name)
+  require is_utf8(line) and is_name(name) and is_trimmed(name) and not name.has('\r')
   require is_word(time) and is_word(page)
 
   claim if time_in(time) is some(t) and page_in(page) is some(p) {
@@ -133,7 +134,7 @@ pub proof fn a_written_fault_reads_back(time: [u8], name: [u8], page: [u8]) {
 pub proof fn a_written_window_reads_back(time: [u8], name: [u8], page: [u8], length: [u8]) {
   spec line = time + " " + name + " window " + page + " " + length
 
-  require is_utf8(line) and is_name(name) and is_trimmed(name)
+  require is_utf8(line) and is_name(name) and is_trimmed(name) and not name.has('\r')
   require is_word(time) and is_word(page) and is_word(length)
 
   claim if time_in(time) is some(t) and page_in(page) is some(p) and length_in(length) is some(n) {
