@@ -4,7 +4,7 @@ import tasks
 import server/store
 import server/scenarios {
   Reply, anonymous, becomes_true, checkpoint, count_files_containing, power_loss, start, wait,
-  main_host,
+  main_host, set_disk_fault, TestClient,
 }
 import ./model { Event, PlainFile }
 
@@ -314,11 +314,9 @@ test "the names of runs and files are shown as text" {
   })
 }
 
-fn post_form(parts: [multipart.Part]) -> Reply {
+fn post_form(parts: [multipart.Part], client: TestClient = anonymous()) -> Reply {
   form = multipart.encode(parts)
-  anonymous()
-    .with_header("content-type", form.content_type)
-    .call_with_bytes("POST", "/runs", form.body)
+  client.with_header("content-type", form.content_type).call_with_bytes("POST", "/runs", form.body)
 }
 
 test "the form's upload leads to the run, which is named after its file unless it has a name" {
@@ -468,5 +466,25 @@ test "an idempotency key makes one run, and can't be used for another trace" {
     expect ids == [1, 1]
     expect client.post("/api/runs?name=run", "", :text).status() == 409
     expect client.post("/api/runs?name=other", sample, :text).status() == 409
+  })
+}
+
+test "a form that's sent again with its idempotency key makes one run" {
+  with_server(() => {
+    client = anonymous().with_header("idempotency-key", "key")
+    for _ in 0..2 {
+      expect post_form([:file("trace", "run", "", sample)], client).header("location") == "/runs/1"
+    }
+  })
+}
+
+test "an upload that's sent again gets its run, even if the disk has filled up since" {
+  with_server(() => {
+    client = anonymous().with_header("idempotency-key", "key")
+    _ = finished(client.post("/api/runs?name=run", sample, :text).int_at("id"))
+    set_disk_fault(:full)
+    expect upload("other", sample).status() == 507
+    again = client.post("/api/runs?name=run", sample, :text)
+    expect again.status() == 202 and again.int_at("id") == 1
   })
 }
