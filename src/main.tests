@@ -488,3 +488,58 @@ test "an upload that's sent again gets its run, even if the disk has filled up s
     expect again.status() == 202 and again.int_at("id") == 1
   })
 }
+
+type UploadRoute = api | form
+data Sending { key: Text? = "key", name: Text = "run", trace: Text = "1 a fault 0" }
+type Answer = run(Int) | refusal(Int)
+
+fn UploadRoute.send(self, sending: Sending) -> Answer {
+  client = match sending.key {
+    some(key) => anonymous().with_header("idempotency-key", key)
+    none => anonymous()
+  }
+
+  reply = match self {
+    :api => client.post("/api/runs?name={sending.name}", sending.trace, :text)
+    :form => post_form([:file("trace", sending.name, "", sending.trace)], client)
+  }
+
+  match reply.status() {
+    202 => :run(reply.int_at("id"))
+    303 => :run(reply.header("location").trim_prefix("/runs/").to_int() else panic("it has an id"))
+    else => :refusal(reply.status())
+  }
+}
+
+type Meanwhile = restart | full_disk | deletion
+
+test "on any route, a key means its first upload for as long as that run exists" {
+  with_server(() => {
+    expect each(UploadRoute.all).send(Sending {}) == :run(1)
+    _ = finished(1)
+
+    meanwhile = each(Meanwhile.all)
+    match meanwhile {
+      :restart => {
+        power_loss()
+        start([])
+      }
+      :full_disk => set_disk_fault(:full)
+      :deletion => expect delete(1).status() == 303
+    }
+
+    route = each(UploadRoute.all)
+    if meanwhile is :deletion {
+      expect route.send(Sending { name: "other" }) == :run(2)
+      return
+    }
+
+    expect route.send(Sending {}) == :run(1)
+    expect route.send(Sending { name: "other" }) == :refusal(409)
+    expect route.send(Sending { trace: "1 a fault 1" }) == :refusal(409)
+    for i, key in [some("other"), none, none] {
+      new: Answer = if meanwhile is :full_disk { :refusal(507) } else { :run(i + 2) }
+      expect route.send(Sending { key }) == new
+    }
+  })
+}
