@@ -1,14 +1,16 @@
 // The routes that take a trace in, and give it back.
+import codec
 import error
 import json { Json }
 import markup
 import multipart
+import sha256
 import streams
 import server/attachments
 import server/http { Accepted, Anyone, NoLimit, Request, Response }
 import server/rules
 import server/verbs { Verbs }
-import ./state { Run, RunName, database }
+import ./state { Run, RunName, State, database }
 
 pub const max_trace_bytes = 64 << 20
 
@@ -29,7 +31,10 @@ pub fn add_routes(edit router: http.Router<()>) {
 }
 
 // Returns the new run's id, or that of the run which an earlier upload made with the same key.
-fn save_upload(name: RunName, contents: [u8], upload_key: Text? = none) -> Int {
+fn save_upload(name: RunName, contents: [u8], upload_key: Text?) -> Int {
+  // Look before storing anything, so that a repeat gets its answer even if there's no room left.
+  if earlier_run(database.state(), name, contents, upload_key) is some(id) { return id }
+
   var at: Size = 0
   attachments.create(
     rules.no_caller(),
@@ -39,14 +44,18 @@ fn save_upload(name: RunName, contents: [u8], upload_key: Text? = none) -> Int {
     () => streams.next_from(contents, edit at),
     database,
     (state, tx, trace) => {
-      if upload_key is some(key) and state.runs.find(it => it.upload_key, key) is some((id, run)) {
-        if run.name == name and run.trace.sha256 == trace.sha256 { return id }
-        fail error.conflict(code: "key_reused")
-      }
-
-      state.add_run(Run { name, uploaded: tx.now, trace, upload_key }, contents)
+      // Another upload with this key may have been saved meanwhile.
+      earlier_run(state, name, contents, upload_key)
+        else state.add_run(Run { name, uploaded: tx.now, trace, upload_key }, contents)
     },
   )
+}
+
+// Returns the id of the run that has this key. Fails with 409 if that was a different upload.
+fn earlier_run(state: State, name: Str, contents: [u8], upload_key: Text?) -> Int? {
+  (id, run) = try state.runs.find(it => it.upload_key, try upload_key)
+  if run.name == name and run.trace.sha256 == codec.hex(sha256.sha256(contents)) { return id }
+  fail error.conflict(code: "key_reused")
 }
 
 type UploadKey = Text where 1 <= it.size <= 255
@@ -73,13 +82,13 @@ pub const form: Html = """
   <code>TIME FILE window FIRST_PAGE LENGTH</code>.</p>
   """
 
-fn upload_form(_: Anyone<NoLimit>, sent: multipart.Form) -> Response {
+fn upload_form(_: Anyone<NoLimit>, retrying: Retrying, sent: multipart.Form) -> Response {
   file = sent.file("trace") else fail error.bad_request("Choose a trace to upload.")
   typed = (sent.fields.get("name") else "").trim()
   name = RunName.of(if typed.is_empty() { file.header.client_file_name } else { typed })
     else fail error.bad_request("A run's name must have 1 to 255 characters.")
 
-  http.redirect("/runs/{save_upload(name, file.content)}")
+  http.redirect("/runs/{save_upload(name, file.content, retrying.idempotency_key)}")
 }
 
 fn download(_: Anyone, edit out: http.Stream, request: Request, id: Int) {
