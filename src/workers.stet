@@ -32,13 +32,13 @@ pub fn add_work(edit router: http.Router<()>) {
   router.background(
     () => tasks.each_index(large_workers, _ => work_queue.worker(LargeTraces, analyze))
   )
-  router.background(queue_waiting_runs)
+  router.background(() => queue_waiting_runs(queue_capacity))
 }
 
 // Starts a task for each waiting run. Ids only go up, so each run gets just one.
-fn queue_waiting_runs() {
+fn queue_waiting_runs(capacity: Size) {
   queue.Queue<Int>.new(1).feed_workers(
-    max_tasks: queue_capacity,
+    max_tasks: capacity,
     produce: start => {
       var last_id = 0
       while next_run(after: last_id) is some(id) and start(id) { last_id = id }

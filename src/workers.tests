@@ -98,3 +98,21 @@ test "a failure that may pass neither counts as a stop nor starts the count agai
     expect outcome_after(mishaps).status is :analyzed(_)
   }
 }
+
+fn trace_of_size(bytes: Size) -> Text { "#".repeat(bytes) }
+
+// Runs the real queues for a minute, with `work` beside them.
+fn run_queues(capacity: Size, work: concurrent fn()) {
+  _ = tasks.race(() => queue_waiting_runs(capacity), work, () => _ = tasks.sleep(1m))
+}
+
+test "a small trace is analyzed even if large ones have filled their queue" {
+  with saved_state.Store = saved_state_disk.open_in(database, "data"),
+      SmallTraces = work_queue.new(2),
+      LargeTraces = work_queue.new(2) {
+    for _ in 0..2 { _ = add_waiting_run(trace_of_size(max_small_bytes + 1)) }
+    small = add_waiting_run("1 a fault 0")
+    run_queues(2, () => work_queue.worker(SmallTraces, analyze))
+    expect not database.state().is_waiting(small)
+  }
+}
