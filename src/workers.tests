@@ -116,3 +116,31 @@ test "a small trace is analyzed even if large ones have filled their queue" {
     expect not database.state().is_waiting(small)
   }
 }
+
+test "each worker gets all the traces of its size and no others, however far behind the other is" {
+  are_small = [each(true, false), each(true, false), each(true, false), each(true, false)]
+  traces = are_small.map(is_small => trace_of_size((1 << 20) + if is_small { 0 } else { 1 }))
+  small_worker_runs = each(true, false)
+  with saved_state.Store = saved_state_disk.open_in(database, "data"),
+      SmallTraces = work_queue.new(1),
+      LargeTraces = work_queue.new(1) {
+    // Two are waiting at the start, and two come later.
+    for contents in traces[..2] { _ = add_waiting_run(contents) }
+    run_queues(1, () => {
+      for contents in traces[2..] {
+        _ = tasks.sleep(1s)
+        _ = add_waiting_run(contents) catch e { panic("{e}") }
+      }
+
+      if small_worker_runs {
+        work_queue.worker(SmallTraces, analyze)
+      } else {
+        work_queue.worker(LargeTraces, analyze)
+      }
+    })
+
+    for i, is_small in are_small {
+      expect database.state().is_waiting(i + 1) == (is_small != small_worker_runs)
+    }
+  }
+}
