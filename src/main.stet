@@ -10,7 +10,6 @@ import server/config
 import server/http
 import server/saved_state
 import server/saved_state_disk
-import server/work_queue
 import ./api
 import ./compare_page
 import ./deletion
@@ -49,8 +48,8 @@ fn main() {
   // Check the settings first, since opening the data may upgrade it, and that can't be undone.
   http_config.validate(host)
   with saved_state.Store = saved_state_disk.open(database, options),
-      SmallTraces = work_queue.new(workers.queue_capacity),
-      LargeTraces = work_queue.new(workers.queue_capacity) {
+      SmallTraces = workers.new_queue(),
+      LargeTraces = workers.new_queue() {
     cores.each(config.core_count(port), _ => {
       http.serve(
         host,

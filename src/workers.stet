@@ -11,7 +11,7 @@ import server/rules
 import server/store
 import server/work_queue
 import ./results { NotWaiting, Progress, rows_per_change }
-import ./state { State, Status, database }
+import ./state { Run, State, Status, database }
 import ./totals { TraceReport }
 import ./trace { BadLine }
 
@@ -22,10 +22,19 @@ pub type TryEnd = finished | stopped
 pub locked port SmallTraces = work_queue.Queue<Int, TryEnd>
 pub locked port LargeTraces = work_queue.Queue<Int, TryEnd>
 
-pub const queue_capacity = 10_000
+type Lane = small | large
+
+const queue_capacity = 10_000
 const max_small_bytes = 1 << 20
 const large_workers = 2
 const max_stops = 5
+
+// There are no tenants to keep places for, so every run that has a task finds room.
+pub fn new_queue() -> work_queue.Queue<Int, TryEnd> { work_queue.new(queue_capacity, reserve: 0) }
+
+fn lane_of(run: Run) -> Lane {
+  if run.trace.blob.size <= max_small_bytes { :small } else { :large }
+}
 
 pub fn add_work(edit router: http.Router<()>) {
   router.background(() => work_queue.worker(SmallTraces, analyze))
@@ -35,13 +44,18 @@ pub fn add_work(edit router: http.Router<()>) {
   router.background(() => queue_waiting_runs(queue_capacity))
 }
 
-// Starts a task for each waiting run. Ids only go up, so each run gets just one.
+// Each lane has its own `capacity`, so that a full one doesn't hold up the other.
 fn queue_waiting_runs(capacity: Size) {
+  _ = tasks.all(() => queue_lane(:small, capacity), () => queue_lane(:large, capacity))
+}
+
+// Starts a task for each of the lane's waiting runs. Ids only go up, so each run gets just one.
+fn queue_lane(lane: Lane, capacity: Size) {
   queue.Queue<Int>.new(1).feed_workers(
     max_tasks: capacity,
     produce: start => {
       var last_id = 0
-      while next_run(after: last_id) is some(id) and start(id) { last_id = id }
+      while next_run(lane, after: last_id) is some(id) and start(id) { last_id = id }
     },
     work: id => queue_until_finished(id),
   ) catch queue.Unfinished(_) {
@@ -50,14 +64,17 @@ fn queue_waiting_runs(capacity: Size) {
 }
 
 // Waits for a run that needs analyzing. Returns none at shutdown.
-fn next_run(after: Int) -> Int? {
+fn next_run(lane: Lane, after: Int) -> Int? {
+  var last_seen = after
   loop {
     saved = database.state()
-    for row in saved.runs.all().after(after) {
-      if row.value().status is :waiting { return row.key() }
+    for row in saved.runs.all().after(last_seen) {
+      run = row.value()
+      if run.status is :waiting and lane_of(run) == lane { return row.key() }
     }
 
     last_id = saved.last_run_id
+    last_seen = last_id
     upload = database.watch(state => state.last_run_id > last_id)
     if not upload.key.wait_until(() => upload.is_due()) { return none }
   }
@@ -84,8 +101,10 @@ fn queue_until_finished(id: Int) {
 
 fn wait_for_worker(id: Int) -> TryEnd {
   run = database.state().runs.get(id) else return :finished
-  is_small = run.trace.blob.size <= max_small_bytes
-  if is_small { work_queue.call(SmallTraces, id) } else { work_queue.call(LargeTraces, id) }
+  match lane_of(run) {
+    :small => work_queue.call(SmallTraces, id)
+    :large => work_queue.call(LargeTraces, id)
+  }
 }
 
 fn analyze(id: Int) -> TryEnd { make_try(id, () => save_results(id)) }
