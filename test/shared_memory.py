@@ -2,6 +2,7 @@
 """Gives the built server several traces at once, with the memory to analyze only one at a time."""
 import json
 import os
+import random
 import subprocess
 import time
 import urllib.request
@@ -9,9 +10,18 @@ import urllib.request
 URL = os.environ["URL"]
 client = urllib.request.build_opener(urllib.request.ProxyHandler({}))
 
-# Each trace's analysis takes about three quarters of this.
-MEMORY = "260M"
-TRACES = ["".join(f"0 {i:x} fault 0\n" for i in range(400_000))] * 4
+# Each of these can be analyzed under a limit of 230M. They take most of that at different stages.
+MEMORY = "300M"
+LARGE = [
+    "".join(f"0 {i:x} fault 0\n" for i in range(400_000)),
+    "".join(f"0 {i:x} window 0 1\n" for i in range(400_000)),
+    "0 a window 0 1\n" + "1 a fault 0\n" * 1_000_000,
+    "".join(f"{i} a window {i} 1\n{i}.5 a fault {i}\n" for i in range(400_000)),
+]
+
+# Each shape comes twice, in a drawn order, and has small traces beside it.
+TRACES = LARGE * 2 + ["1 a fault 0\n" * 10_000] * 4
+random.Random(1).shuffle(TRACES)
 
 
 def call(path, body=None):
@@ -45,7 +55,9 @@ with open("log", "w") as log:
 
         server = start(MEMORY, log)
         for id, trace in zip(ids, TRACES):
-            totals = finished(id)["totals"]
+            run = finished(id)
+            assert run["status"] == "analyzed", run
+            totals = run["totals"]
             assert totals["faults"] + totals["windows"] == trace.count("\n"), totals
     finally:
         server.kill()
