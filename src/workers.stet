@@ -26,7 +26,6 @@ type Lane = small | large
 
 const queue_capacity = 10_000
 const max_small_bytes = 1 << 20
-const large_workers = 2
 const max_stops = 5
 
 // There are no tenants to keep places for, so every run that has a task finds room.
@@ -37,10 +36,9 @@ fn lane_of(run: Run) -> Lane {
 }
 
 pub fn add_work(edit router: http.Router<()>) {
+  // A second worker for large traces could run the first out of memory, and get its run stopped.
+  router.background(() => work_queue.worker(LargeTraces, analyze))
   router.background(() => work_queue.worker(SmallTraces, analyze))
-  router.background(
-    () => tasks.each_index(large_workers, _ => work_queue.worker(LargeTraces, analyze))
-  )
   router.background(() => queue_waiting_runs(queue_capacity))
 }
 
