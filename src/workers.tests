@@ -12,16 +12,18 @@ with Fs, Disk, FileInfo, FileControl = FakeDisk.new()
 // A try that panics in a change has saved a row first, as one that ran out of memory might have.
 type Mishap = panics | panics_in_change | disk_is_full
 
-data Outcome { status: Status, tries: Int, inbox_rows: Int, fault_rows: Int }
+// `delay` is the time from the start of the last try until the run had its status.
+data Outcome { status: Status, tries: Int, delay: Duration, inbox_rows: Int, fault_rows: Int }
 
-type TryCount { count: Int = 0 }
+type TryCount { count: Int = 0, last_start: Moment = Moment.epoch() }
 
-fn TryCount.next(edit self) -> Int {
+fn TryCount.next(edit self, now: Moment) -> Int {
+  @last_start = now
   @count += 1
   @count
 }
 
-fn TryCount.so_far(self) -> Int { @count }
+fn TryCount.so_far(self) -> (Int, Moment) { (@count, @last_start) }
 
 shared port Tries = TryCount { next, so_far }
 
@@ -63,15 +65,17 @@ fn outcome_after(mishaps: [Mishap]) -> Outcome {
     _ = tasks.race(
       () => queue_until_finished(id),
       () => work_queue.worker(SmallTraces, _ => make_try(id, () => {
-        if mishaps.get(Tries.next() - 1) is some(mishap) { go_wrong(id, mishap) }
+        if mishaps.get(Tries.next(Clock.now()) - 1) is some(mishap) { go_wrong(id, mishap) }
         save_results(id)
       })),
     )
 
-    try_count = Tries.so_far()
+    (try_count, last_start) = Tries.so_far()
+    delay = Clock.now() - last_start
     store.read_state(database.state(), state => Outcome {
       status: (state.runs.get(id) else panic("the run was added")).status,
       tries: try_count,
+      delay,
       inbox_rows: state.inbox.size(),
       fault_rows: state.faults.size(),
     })
@@ -88,6 +92,11 @@ test "an analysis that panics up to four times is tried again" {
 test "an analysis that panics five times is stopped" {
   outcome = outcome_after(List.filled(5, each(Mishap.panics, :panics_in_change)))
   expect outcome.status is :stopped and outcome.tries == 5 and outcome.inbox_rows == 0
+}
+
+test "a run is stopped as soon as its fifth try is" {
+  outcome = outcome_after(List.filled(10, Mishap.disk_is_full) + List.filled(5, Mishap.panics))
+  expect outcome.status is :stopped and outcome.delay < 1s
 }
 
 test "a failure that may pass neither counts as a stop nor starts the count again" {
