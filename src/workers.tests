@@ -1,13 +1,13 @@
 // These tests run the real queue, retries and store, with a worker whose first tries go wrong.
 import sim
 import streams
-import system { FakeDisk }
+import system { FakeDisk, FakeEnv }
 import server/attachments
 import server/saved_state
 import server/saved_state_disk
 import ./state { Run }
 
-with Fs, Disk, FileInfo, FileControl = FakeDisk.new()
+with Fs, Disk, FileInfo, FileControl = FakeDisk.new(), Env = FakeEnv.new()
 
 // A try that panics in a change has saved a row first, as one that ran out of memory might have.
 type Mishap = panics | panics_in_change | disk_is_full
@@ -106,6 +106,22 @@ test "a failure that may pass neither counts as a stop nor starts the count agai
   } else {
     expect outcome_after(mishaps).status is :analyzed(_)
   }
+}
+
+type FewMishaps = List<Mishap> where it.size <= 12
+
+test "whatever goes wrong, a run has its status as soon as its last try ends" (
+  mishaps: FewMishaps,
+) {
+  outcome = outcome_after(mishaps)
+  stopped_tries = List.filled_by(mishaps.size, i => i).filter(i => mishaps[i] is not :disk_is_full)
+  if stopped_tries.get(4) is some(fifth) {
+    expect outcome.status is :stopped and outcome.tries == fifth + 1
+  } else {
+    expect outcome.status is :analyzed(_) and outcome.tries == mishaps.size + 1
+  }
+
+  expect outcome.delay < 1s
 }
 
 fn trace_of_size(bytes: Size) -> Text { "#".repeat(bytes) }
