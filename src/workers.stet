@@ -85,9 +85,13 @@ fn queue_until_finished(id: Int) {
   var stops = 0
   loop {
     {
+      // If only `finish` failed last time, the analysis doesn't get another try.
+      if stops < max_stops {
+        if wait_for_worker(id) is :finished { return }
+        stops += 1
+      }
+
       if stops == max_stops { return finish(id, :stopped) }
-      if wait_for_worker(id) is :finished { return }
-      stops += 1
     } catch e {
       if tasks.is_canceled() { return }
       Log.line("run {id} isn't analyzed yet, and will be tried again: {e}")
