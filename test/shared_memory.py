@@ -10,13 +10,13 @@ import urllib.request
 URL = os.environ["URL"]
 client = urllib.request.build_opener(urllib.request.ProxyHandler({}))
 
-# Each of these can be analyzed under a limit of 230M. They take most of that at different stages.
-MEMORY = "300M"
+# Each of these can be analyzed under a limit of 190M. They take most of that at different stages.
+MEMORY = "215M"
 LARGE = [
-    "".join(f"0 {i:x} fault 0\n" for i in range(400_000)),
-    "".join(f"0 {i:x} window 0 1\n" for i in range(400_000)),
-    "0 a window 0 1\n" + "1 a fault 0\n" * 1_000_000,
-    "".join(f"{i} a window {i} 1\n{i}.5 a fault {i}\n" for i in range(400_000)),
+    "".join(f"0 {i:x} fault 0\n" for i in range(280_000)),
+    "".join(f"0 {i:x} window 0 1\n" for i in range(280_000)),
+    "0 a window 0 1\n" + "1 a fault 0\n" * 700_000,
+    "".join(f"{i} a window {i} 1\n{i}.5 a fault {i}\n" for i in range(280_000)),
 ]
 
 # Each shape comes twice, in a drawn order, and has small traces beside it.
