@@ -142,6 +142,13 @@ fn save_results(id: Int) {
     run == id and status is :refused(bad) and read_report(id) failed BadLine(bad)
   }
 
+  // No batch skips ahead, and the saving doesn't end before the batch that marks the run.
+  claim before results.save_batch(_, _, _, from, _) {
+    from is :clearing or any results.save_batch(_, _, _, _, _) returned reached { reached == from }
+  }
+
+  claim if succeeds { finish called or results.save_batch returned :done }
+
   report = read_report(id) catch BadLine(bad) { return finish(id, :refused(bad)) }
 
   var progress = Progress.clearing
@@ -165,6 +172,8 @@ fn read_report(id: Int) -> Frozen<TraceReport> {
   claim if succeeds {
     any totals.analyze_trace(_) returned report { result == report }
   }
+
+  claim if fails BadLine(bad) { trace.parse failed BadLine(bad) }
 
   contents = store.read_state(database.state(), state => state.waiting_trace(id))
     else fail NotWaiting {}
