@@ -195,6 +195,53 @@ test "a run's files come a page at a time" {
   })
 }
 
+// Returns where the page's link with this text leads.
+fn link_on(path: Str, text: Str) -> Text {
+  body = anonymous().get(path).body
+  (before, rest) = body.cut_text("'>{text}</a>")
+  expect rest is not none
+  copy (before.cut_last('\'').1 else "")
+}
+
+test "the links between pages skip no row" {
+  with_server(() => {
+    add_run("many", "1 a fault 0\n".repeat(250))
+    path = "/runs/1/files/1/uncredited"
+    expect link_on("{path}?from=101", "Next") == "?from=201"
+    expect link_on("{path}?from=201", "Previous") == "?from=101"
+    expect link_on("{path}?from=50", "Previous") == "?from=1"
+  })
+}
+
+test "the list of runs goes on to older ones, even if a run is added meanwhile" {
+  set_time_limit(120s)
+  with_server(() => {
+    for i in 1..=102 { _ = upload("run{i}.", "") }
+    first = text_of("/")
+    expect every i in 3..=102 { first.count("run{i}.") == 1 } and not first.contains("run2.")
+
+    older = link_on("/", "Older runs")
+    _ = upload("new", "")
+    rest = text_of(older)
+    expect rest.count(" UTC") == 2 and rest.contains("run2.") and rest.contains("run1.")
+    expect not rest.contains("Older runs")
+  })
+}
+
+test "a run waits through a full disk on a page that reloads, and then has all of its results" {
+  with_server(() => {
+    _ = upload("slow", "1 a fault 0\n".repeat(20_000))
+    set_disk_fault(:full)
+    wait(1h)
+    waiting = anonymous().get("/runs/1")
+    expect waiting.contains("being analyzed") and waiting.header("refresh") == "1"
+
+    set_disk_fault(:ok)
+    expect finished(1).int_at("totals.uncredited") == 20_000
+    expect not anonymous().get("/runs/1").contains("refresh")
+  })
+}
+
 test "an error is a page for a person, and JSON for a script" {
   with_server(() => {
     missing = anonymous().get("/runs/1")
