@@ -8,6 +8,15 @@
   window. A page that's prefetched again and then faults again is used in both windows.
 - **What does a trace look like?** The spec gives a line's parts but not its syntax, so README.md
   defines one. A tracer's own output has to be converted to it.
+- **May a file's name have spaces?** We say yes. But then two lines that have lost the break between
+  them, as in `1 a window 0 42 a fault 0`, are read as one fault in a file with an odd name. So is a
+  line with a comment at its end, if that ends like a fault. Requiring quotes around such names
+  would catch both, but would refuse traces that are accepted today.
+- **Should a run's page say why it's still waiting?** While the disk is full it says "being
+  analyzed", and only the log has the reason.
+- **Should a run be stopped for memory that uploads were using?** Today it can be, if they crowd it
+  out five times. Otherwise a trace that's really too large would be tried for as long as the server
+  is busy.
 - **Who may see or change a run?** The spec names no accounts, so anyone who can reach the server
   may see, upload and delete any run.
 
@@ -29,7 +38,8 @@
 - Every fault on a page is credited, even if the page has faulted before. A window never expires.
 - "Faults that no window covered" includes those whose only covering windows came too late.
 - An unused window is one that served no fault. A rate with nothing to divide by is "n/a", or null.
-- Every trace is analyzed in the background. One of up to 1 MiB never waits behind a larger one.
+- Every trace is analyzed in the background. One of up to 1 MiB never waits behind a larger one, and
+  larger ones are analyzed one at a time.
 - An analysis that fails, as on a full disk, is tried again until it works. One that panics or runs
   out of memory five times in one run of the server is `stopped`, and has to be uploaded again.
 - A refused or stopped run stays in the list, and its trace can be downloaded.
@@ -38,5 +48,7 @@
 - A run can be deleted from its page, and its id isn't used again. Its data may stay in the store's
   files for a day.
 - An upload that repeats an idempotency key gets the first one's run, for as long as that run
-  exists. If its name or its trace is different, it gets 409.
-- All traces together may take 64 GiB, in up to 100,000 runs.
+  exists, on either route and even if the disk is full. If its name or its trace is different, it
+  gets 409.
+- All traces together may take 64 GiB, in up to 100,000 runs. That doesn't count their results,
+  which can take three times as much disk again.

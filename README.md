@@ -68,12 +68,15 @@ Proved about the analysis (src/analysis.stet and src/totals.stet):
   credited and uncredited faults add up to its number of fault lines.
 
 Proved about saving (src/results.stet and src/workers.stet):
-- A worker saves the analysis of the copy that it read of that run's trace.
+- A worker saves the analysis of the copy that it read of that run's trace, and refuses the run only
+  for a bad line in that copy.
 - A batch writes only that analysis's rows, each under its own file and window, and leaves other
   runs' rows alone.
 - If each batch goes on from where the last one ended, and nothing else changes the run in between,
-  the run is marked as analyzed with exactly those rows and totals. That the worker's loop does go
-  on like that, and ends, is only tested.
+  the run is marked as analyzed with exactly those rows and totals.
+- A worker starts each batch afresh or where an earlier one ended, and its saving doesn't succeed
+  until a batch has marked the run. That it always goes on from the latest batch, and so ends, is
+  only tested.
 
 Proved for every route and job, and also checked on every change to the data (src/state.stet):
 - A run's id always means the same trace.
@@ -97,4 +100,7 @@ Only tested:
 - That an accepted trace is kept and analyzed despite crashes, power failures and a full disk, with
   uploads and deletions at the same time, and at the largest size.
 - That an analysis which panics or runs out of memory is tried again, and is `stopped` the fifth time.
+- That a small trace doesn't wait for large ones, and that large ones don't run each other out of
+  memory.
+- That an upload which repeats an idempotency key gets the first one's run.
 - That a sweep does run, and leaves none of a deleted run's rows in the tables on disk.
