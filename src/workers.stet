@@ -142,6 +142,10 @@ fn save_results(id: Int) {
     run == id and status is :refused(bad) and read_report(id) failed BadLine(bad)
   }
 
+  claim before State.finish_run(_, run, status) {
+    run == id and if status is :refused(bad) { read_report(id) failed BadLine(bad) }
+  }
+
   // No batch skips ahead, and the saving doesn't end before the batch that marks the run.
   claim before results.save_batch(_, _, _, from, _) {
     from is :clearing or any results.save_batch(_, _, _, _, _) returned reached { reached == from }
