@@ -36,6 +36,10 @@ skipped. A time is in any one unit, with up to 9 decimal places. A file's name m
 no line may have a carriage return inside it. One bad line refuses the whole trace, and the run's
 page says which line and why.
 
+**Two lines that have lost the break between them can be read as one,** with no warning, because a
+name may have spaces. `1 a window 0 42 a fault 0` is one fault in the file `a window 0 42 a`. The same
+goes for a line with a comment at its end, if that ends like a fault or a window.
+
 A fault is **credited** to the latest window in its file that covers its page and has an earlier
 time. A window's page is **used** if a fault on it was credited to that window, and is otherwise
 **wasted**. The **hit rate** is the share of faults that were credited, and the **use rate** is the
