@@ -3,7 +3,8 @@ import error
 import markup
 import server/http { Anyone, Request, Response }
 import server/verbs { Verbs }
-import ./layout { Amount, Figure }
+import ./figures { Figure }
+import ./layout
 import ./run_pages
 import ./state { State, database }
 import ./totals { Totals }
@@ -39,7 +40,7 @@ fn figure_row(figure: Figure, columns: [Column]) -> Html {
   var cells = List<Html>()
   for i, column in columns {
     amount = figure.amount(column.totals)
-    note: Html = if i > 0 and change(baseline, amount) is some(text) {
+    note: Html = if i > 0 and figures.change(baseline, amount).shown_as_change() is some(text) {
       " <span class='note'>({text})</span>"
     } else {
       ""
@@ -49,19 +50,4 @@ fn figure_row(figure: Figure, columns: [Column]) -> Html {
   }
 
   "<tr><th class='text'>{figure.label}</th>{cells}</tr>\n"
-}
-
-// A rate's change is in percentage points. It's none if either run has no such rate.
-fn change(from: Amount, to: Amount) -> Text? {
-  match (from, to) {
-    (:count(before), :count(after)) =>
-      "{sign(after < before)}{(after - before).abs().with_commas()}"
-    (:rate(some(before)), :rate(some(after))) =>
-      "{sign(after < before)}{(100.0 * (after - before)).abs().to_fixed(2)} points"
-    else => none
-  }
-}
-
-fn sign(is_negative: Bool) -> Str {
-  if is_negative { "−" } else { "+" }
 }

@@ -3,6 +3,7 @@ import error
 import markup
 import server/http { Request, Response }
 import server/page
+import ./figures { Figure }
 import ./totals { Totals }
 
 const style: Html = embed "style.html"
@@ -28,46 +29,6 @@ pub fn respond(title: Str, trail: [Html], body: Html, status: u16 = 200) -> Resp
 pub fn errors(request: Request, failure: error.Error) -> Response {
   if request.path.starts_with("/api/") { return http.coded_errors(request, failure) }
   respond("Error {failure.status}", [], "<p>{failure.public_message()}</p>", failure.status)
-}
-
-pub fn percent(rate: F64?) -> Text { "{(100.0 * (rate else return "n/a")).to_fixed(2)}%" }
-
-// The figures that describe a run or a file, in the order that they're shown.
-pub table Figure | label: Str {
-  hit_rate       | "Hit rate"
-  faults         | "Faults"
-  credited       | "Credited"
-  uncredited     | "Uncredited"
-  use_rate       | "Use rate"
-  prefetched     | "Prefetched pages"
-  used           | "Used pages"
-  wasted         | "Wasted pages"
-  windows        | "Windows"
-  unused_windows | "Unused windows"
-}
-
-pub type Amount = count(Int) | rate(F64?)
-
-pub fn Figure.amount(self, totals: Totals) -> Amount {
-  match self {
-    :hit_rate => :rate(totals.hit_rate())
-    :faults => :count(totals.faults())
-    :credited => :count(totals.credited)
-    :uncredited => :count(totals.uncredited)
-    :use_rate => :rate(totals.use_rate())
-    :prefetched => :count(totals.prefetched())
-    :used => :count(totals.used)
-    :wasted => :count(totals.wasted)
-    :windows => :count(totals.windows)
-    :unused_windows => :count(totals.unused_windows)
-  }
-}
-
-pub fn Amount.shown(self) -> Text {
-  match self {
-    :count(count) => count.with_commas()
-    :rate(rate) => percent(rate)
-  }
 }
 
 pub fn card(label: Str, value: Str) -> Html { "<div><dt>{label}</dt><dd>{value}</dd></div>" }
