@@ -1,11 +1,18 @@
-// A run's status and totals as JSON, for the scripts that upload traces.
+// A run's status, totals and files as JSON, for scripts.
 import error
 import json { Json }
 import server/http { Anyone, Request }
 import server/verbs { Verbs }
+import ./choices { Asked }
+import ./layout { Paging }
+import ./run_files
 import ./state { Run, Summary, database }
+import ./totals { Totals }
 
-pub fn add_routes(edit router: http.Router<()>) { router.read("GET /api/runs/:id", show_run) }
+pub fn add_routes(edit router: http.Router<()>) {
+  router.read("GET /api/runs/:id", show_run)
+  router.read("GET /api/runs/:id/files", list_files)
+}
 
 data RunReply is Json {
   id: Int,
@@ -48,6 +55,32 @@ fn show_run(_: Anyone, request: Request, id: Int) -> RunReply {
     :stopped => RunReply { id, name, status: "stopped" }
   }
 }
+
+data FilesReply { matched: Int, subtotal: TotalsReply, files: List<FileReply>, next: Int? }
+data FileReply { name: Text, number: Int, totals: TotalsReply }
+
+FilesReply is Json { writes_null = true }
+
+fn list_files(_: Anyone, request: Request, id: Int, asked: Asked, paging: Paging) -> FilesReply {
+  found = database.read(request, state => {
+    :analyzed(summary) = error.found(state.runs.get(id)).status
+      else fail error.new(409, "Only an analyzed run has files.")
+    run_files.list(state, id, summary, asked.for_run(), paging)
+  })
+
+  FilesReply {
+    matched: found.subtotal.files,
+    subtotal: totals_reply(found.subtotal),
+    files: found.files.map(file => FileReply {
+      name: file.row.name,
+      number: file.number,
+      totals: file_totals_reply(file.row.totals),
+    }),
+    next: paging.next(found.subtotal.files),
+  }
+}
+
+fn file_totals_reply(totals: Totals) -> TotalsReply { totals_reply(Summary { files: 1, totals }) }
 
 fn totals_reply(summary: Summary) -> TotalsReply {
   totals = summary.totals

@@ -57,19 +57,30 @@ pub const rows_per_page = 100
 type RowNumber = Int where 1 <= it <= 1 << 48
 pub data Paging is http.Query { from: RowNumber = 1 }
 
+// Returns the positions at which this page starts and ends, counting from 0. Fails with 404 if it's
+// past the end.
+pub fn Paging.bounds(self, row_count: Size) -> (Size, Size) {
+  if @from > max(row_count, 1) { fail error.not_found() }
+  (@from - 1, min(@from - 1 + rows_per_page, row_count))
+}
+
+// Returns the next page's `from`.
+pub fn Paging.next(self, row_count: Size) -> Int? {
+  if @from + rows_per_page <= row_count { @from + rows_per_page } else { none }
+}
+
 // Says which of a list's rows are on this page, and links to the pages beside it. Fails with 404 if
 // the page is past the end.
-pub fn Paging.links(self, row_count: Int) -> Html {
-  if @from > max(row_count, 1) { fail error.not_found() }
+pub fn Paging.links(self, row_count: Size) -> Html {
+  (_, last) = @bounds(row_count)
   if @from == 1 and row_count <= rows_per_page { return "" }
 
-  last = min(@from + rows_per_page - 1, row_count)
   previous: Html = if @from == 1 {
     ""
   } else {
     "<a href='?from={max(@from - rows_per_page, 1)}'>Previous</a>"
   }
 
-  next: Html = if last == row_count { "" } else { "<a href='?from={last + 1}'>Next</a>" }
+  next: Html = if @next(row_count) is some(from) { "<a href='?from={from}'>Next</a>" } else { "" }
   "<p>{@from.with_commas()} to {last.with_commas()} of {row_count.with_commas()} {previous} {next}</p>"
 }

@@ -590,3 +590,130 @@ test "on any route, a key means its first upload for as long as that run exists"
     }
   })
 }
+
+const first_trace = """
+  1 /db/a window 0 8
+  2 /db/a fault 0
+  3 /db/a fault 1
+  4 /db/a fault 1
+  1 /db/b window 0 4
+  2 /db/b fault 0
+  3 /db/b fault 9
+  1 /db/gone window 0 3
+  2 /log/x fault 5
+  """
+
+// From f001, which wastes 1 page, to f250, which wastes 250.
+fn many_files() -> Text {
+  List.filled_by(250, i => "1 f{(i + 1).zero_pad(3)} window 0 {i + 1}").join("\n")
+}
+
+// Returns each listed file's name and the JSON of its `field`, as in "a 1, b null".
+fn listed(path: Str, field: Str) -> Text {
+  reply = anonymous().get(path)
+  expect reply.status() == 200
+  List
+    .filled_by(
+      reply.int_at("files.size"),
+      i => "{reply.text_at("files.{i}.name")} {reply.json_at("files.{i}.{field}")}",
+    )
+    .join(", ")
+}
+
+test "a run's files are ranked, with ties by name and n/a last in either order" {
+  with_server(() => {
+    add_run("trace.txt", first_trace)
+    path = "/api/runs/1/files"
+    expect listed(path, "number") == "/db/a 1, /db/b 2, /db/gone 3, /log/x 4"
+    expect listed("{path}?order=desc", "number") == "/log/x 4, /db/gone 3, /db/b 2, /db/a 1"
+    expect listed("{path}?sort=wasted", "totals.wasted") == "/db/a 6, /db/b 3, /db/gone 3, /log/x 0"
+    expect listed("{path}?sort=wasted&order=asc", "number")
+      == "/log/x 4, /db/b 2, /db/gone 3, /db/a 1"
+    expect listed("{path}?sort=hit_rate&order=asc", "totals.hit_rate")
+      == "/log/x 0, /db/b 0.5, /db/a 1, /db/gone null"
+    expect listed("{path}?sort=hit_rate", "totals.hit_rate")
+      == "/db/a 1, /db/b 0.5, /log/x 0, /db/gone null"
+  })
+}
+
+test "rates that a page would round alike don't tie" {
+  with_server(() => {
+    add_run("close", "1 a window 0 100001\n2 a fault 0\n1 b window 0 100000\n2 b fault 0")
+    expect listed("/api/runs/1/files?sort=use_rate", "number") == "b 2, a 1"
+  })
+}
+
+const no_totals = `{"files":0,"faults":0,"credited":0,"uncredited":0,"hit_rate":null,`
+  + `"windows":0,"unused_windows":0,"prefetched":0,"used":0,"wasted":0,"use_rate":null}`
+
+test "a search has a subtotal, even if nothing matches" {
+  with_server(() => {
+    add_run("trace.txt", first_trace)
+    found = anonymous().get("/api/runs/1/files?match=/db/")
+    expect found.int_at("matched") == 3
+    expect found.json_at("subtotal")
+      == `{"files":3,"faults":5,"credited":4,"uncredited":1,"hit_rate":0.8,"windows":3,`
+        + `"unused_windows":1,"prefetched":15,"used":3,"wasted":12,"use_rate":0.2}`
+    expect anonymous().get("/api/runs/1/files?match=/DB/").body
+      == `{"matched":0,"subtotal":` + no_totals + `,"files":[],"next":null}`
+  })
+}
+
+test "a search is for the exact text" {
+  with_server(() => {
+    add_run("odd", "1 a b fault 0\n1 a+b fault 0\n1 a.*%_ fault 0\n1 ab fault 0\n1 é fault 0")
+    for (search, found) in [
+      ("", "a b 1, a+b 2, a.*%_ 3, ab 4, é 5"),
+      (" ", "a b 1"),
+      ("+", "a+b 2"),
+      (".", "a.*%_ 3"),
+      ("*", "a.*%_ 3"),
+      ("%_", "a.*%_ 3"),
+      ("é", "é 5"),
+      ("É", ""),
+    ] {
+      expect listed("/api/runs/1/files?match={search.percent_encode()}", "number") == found
+    }
+  })
+}
+
+test "a ranked search comes a page at a time, each with the whole subtotal" {
+  with_server(() => {
+    add_run("many", many_files())
+    path = "/api/runs/1/files?match=1&sort=wasted"
+    first = anonymous().get(path)
+    expect first.int_at("files.size") == 100 and first.int_at("next") == 101
+    expect first.text_at("files.0.name") == "f241" and first.text_at("files.99.name") == "f114"
+    last = anonymous().get("{path}&from=101")
+    expect last.int_at("files.size") == 33 and last.json_at("next") == "null"
+    expect last.text_at("files.0.name") == "f113" and last.text_at("files.32.name") == "f001"
+    for page in [first, last] {
+      expect page.int_at("matched") == 133 and page.int_at("subtotal.wasted") == 18_583
+    }
+
+    expect anonymous().get("{path}&from=33").int_at("next") == 133
+    expect anonymous().get("{path}&from=34").json_at("next") == "null"
+    expect listed("{path}&from=133", "number") == "f001 1"
+    expect anonymous().get("{path}&from=134").status() == 404
+  })
+}
+
+test "a list of files needs an analyzed run, and choices that are known" {
+  with_server(() => {
+    add_run("trace.txt", first_trace)
+    add_run("broken", "oops")
+    for (path, status) in [
+      ("/api/runs/2/files", 409),
+      ("/api/runs/99/files", 404),
+      ("/api/runs/1/files?from=5", 404),
+      ("/api/runs/1/files?match=none&from=2", 404),
+      ("/api/runs/1/files?sort=size", 400),
+      ("/api/runs/1/files?sort=files", 400),
+      ("/api/runs/1/files?order=up", 400),
+      ("/api/runs/1/files?order=DESC", 400),
+      ("/api/runs/1/files?sort=&order=", 200),
+    ] {
+      expect anonymous().get(path).status() == status
+    }
+  })
+}

@@ -52,7 +52,7 @@ pub fn of_file(report: FileReport) -> Totals {
   }
 }
 
-fn Totals.add(edit self, more: Totals) {
+pub fn Totals.add(edit self, more: Totals) {
   @credited += more.credited
   @uncredited += more.uncredited
   @windows += more.windows

@@ -1,0 +1,45 @@
+// What someone may ask of a list of files, in a run or in a comparison.
+import server/http
+import ./figures { Figure }
+
+pub type Order = asc | desc
+pub type Sort = by_name | by_figure(Figure)
+
+pub Sort is Shown {
+  fn text(self) -> Text {
+    match self {
+      :by_name => "name"
+      :by_figure(figure) => figure.name
+    }
+  }
+}
+
+pub Sort is FromText {
+  misfit = "must be name or a figure, such as wasted or hit_rate"
+
+  fn read(text: Str) -> Sort? {
+    if text == "name" { :by_name } else { :by_figure(try Figure.from_name(text)) }
+  }
+}
+
+// The choices as an address has them, without their defaults.
+pub data Asked { search: Text = "", sort: Sort? = none, order: Order? = none }
+pub Asked is http.Query { search as "match" }
+
+pub data Choices { search: Text, sort: Sort, order: Order }
+
+pub fn Asked.for_run(self) -> Choices { @with_defaults(:by_name) }
+
+fn Asked.with_defaults(self, default_sort: Sort) -> Choices {
+  sort = @sort else default_sort
+  default_order: Order = if sort is :by_name { :asc } else { :desc }
+  Choices { search: @search, sort, order: @order else default_order }
+}
+
+// The figure to work out for each file.
+pub fn Choices.figure(self) -> Figure {
+  match @sort {
+    :by_name => :wasted
+    :by_figure(figure) => figure
+  }
+}
