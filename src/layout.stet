@@ -45,10 +45,12 @@ pub fn totals_cards(totals: Totals) -> Html {
 // The figures in a table of runs or files.
 pub const columns: List<Figure> = [:hit_rate, :faults, :uncredited, :use_rate, :windows, :wasted]
 
-pub fn totals_headings() -> List<Html> { columns.map<Html>(figure => "<th>{figure.label}</th>") }
+pub fn totals_headings(shown: [Figure] = columns) -> List<Html> {
+  shown.map<Html>(figure => "<th>{figure.label}</th>")
+}
 
-pub fn totals_cells(totals: Totals) -> List<Html> {
-  columns.map<Html>(figure => "<td>{figure.amount(totals).shown()}</td>")
+pub fn totals_cells(totals: Totals, shown: [Figure] = columns) -> List<Html> {
+  shown.map<Html>(figure => "<td>{figure.amount(totals).shown()}</td>")
 }
 
 pub const rows_per_page = 100
@@ -69,18 +71,23 @@ pub fn Paging.next(self, row_count: Size) -> Int? {
   if @from + rows_per_page <= row_count { @from + rows_per_page } else { none }
 }
 
-// Says which of a list's rows are on this page, and links to the pages beside it. Fails with 404 if
-// the page is past the end.
-pub fn Paging.links(self, row_count: Size) -> Html {
+// Says which of a list's rows are on this page, and links to the pages beside it. `kept` is the
+// links' other parameters, already encoded. Fails with 404 if the page is past the end.
+pub fn Paging.links(self, row_count: Size, kept: [Text] = []) -> Html {
   (_, last) = @bounds(row_count)
   if @from == 1 and row_count <= rows_per_page { return "" }
 
   previous: Html = if @from == 1 {
     ""
   } else {
-    "<a href='?from={max(@from - rows_per_page, 1)}'>Previous</a>"
+    page_link("Previous", max(@from - rows_per_page, 1), kept)
   }
 
-  next: Html = if @next(row_count) is some(from) { "<a href='?from={from}'>Next</a>" } else { "" }
+  next: Html = if @next(row_count) is some(from) { page_link("Next", from, kept) } else { "" }
   "<p>{@from.with_commas()} to {last.with_commas()} of {row_count.with_commas()} {previous} {next}</p>"
+}
+
+fn page_link(text: Str, from: Int, kept: [Text]) -> Html {
+  address = "?from={from}{kept.map(parameter => "&{parameter}").join("")}"
+  "<a href='{address}'>{text}</a>"
 }

@@ -6,6 +6,7 @@ import server/scenarios {
   Reply, anonymous, becomes_true, checkpoint, count_files_containing, power_loss, start, wait,
   main_host, set_disk_fault, TestClient,
 }
+import ./browsing { Visit }
 import ./model { Event, PlainFile }
 
 with scenarios
@@ -715,5 +716,88 @@ test "a list of files needs an analyzed run, and choices that are known" {
     ] {
       expect anonymous().get(path).status() == status
     }
+  })
+}
+
+test "a run's page has a subtotal of the matching files, below the whole run's figures" {
+  with_server(() => {
+    add_run("trace.txt", first_trace)
+    text = text_of("/runs/1?match=/db/&sort=wasted&order=asc")
+    expect text.contains("Hit rate 66.67% Faults 6 ")
+    expect text.contains(
+      "Wasted pages Subtotal of 3 matching 80.00% 5 1 20.00% 3 12 "
+        + "/db/b 50.00% 2 1 25.00% 1 3 /db/gone n/a 0 0 0.00% 1 3 /db/a 100.00% 3 0 25.00% 1 6 "
+    )
+
+    expect link_on("/runs/1?sort=wasted&order=asc", "/log/x") == "/runs/1/files/4"
+    expect text_of("/runs/1?match=/DB/")
+      .contains("Subtotal of 0 matching n/a 0 0 n/a 0 0 No name contains that text.")
+    expect anonymous().get("/runs/1?order=up").status() == 400
+    expect anonymous().get("/runs/1?sort=size").status() == 400
+  })
+}
+
+test "a run's page shows the sorted figure, even if it has no usual column" {
+  with_server(() => {
+    add_run("trace.txt", first_trace)
+    (sort, label, subtotal, first_row) = each(
+      ("credited", "Credited", 4, "/db/a 100.00% 3 0 25.00% 1 6 3"),
+      ("prefetched", "Prefetched pages", 15, "/db/a 100.00% 3 0 25.00% 1 6 8"),
+      ("used", "Used pages", 3, "/db/a 100.00% 3 0 25.00% 1 6 2"),
+      ("unused_windows", "Unused windows", 1, "/db/gone n/a 0 0 0.00% 1 3 1"),
+    )
+
+    expect text_of("/runs/1?sort={sort}").contains(
+      "Wasted pages {label} Subtotal of 4 matching 66.67% 6 2 20.00% 3 12 {subtotal} {first_row} "
+    )
+  })
+}
+
+test "each control on a run's page keeps the other choices" {
+  with_server(() => {
+    add_run("many", many_files())
+    var visit = Visit { address: "/runs/1?from=201" }
+    visit.submit([("match", "1")])
+    expect visit.names() == "f001 to f180 (100)"
+    visit.submit([("sort", "wasted")])
+    expect visit.names() == "f241 to f114 (100)"
+    visit.click("Next")
+    expect visit.names() == "f113 to f001 (33)"
+    visit.click("Previous")
+    expect visit.names() == "f241 to f114 (100)"
+    visit.click("Reverse the order")
+    expect visit.names() == "f001 to f180 (100)"
+    visit.click("Next")
+    expect visit.names() == "f181 to f241 (33)"
+    visit.submit([("match", "24")])
+    expect visit.names() == "f024 to f249 (13)"
+    for figure in figure_names {
+      visit.submit([("sort", figure)])
+      expect visit.address == "/runs/1?match=24&sort={figure}&order=asc"
+    }
+  })
+}
+
+const figure_names: List<Text> = [
+  "hit_rate", "faults", "credited", "uncredited", "use_rate", "prefetched", "used", "wasted",
+  "windows", "unused_windows",
+]
+
+const odd_text = `a &order=up+%41#"'<b>é`
+
+test "a search for odd text survives the form and the links" {
+  with_server(() => {
+    add_run("odd", "{many_files().replace(" f", " {odd_text}")}\n1 a fault 0")
+    var visit = Visit { address: "/runs/1" }
+    visit.submit([("match", odd_text)])
+    for link in ["Next", "Previous", "Reverse the order"] {
+      visit.click(link)
+      expect text_of(visit.address).contains("Subtotal of 250 matching")
+    }
+
+    visit.submit()
+    expect visit.names() == "{odd_text}250 to {odd_text}151 (100)"
+    expect text_of(visit.address).contains("Subtotal of 250 matching")
+    expect not anonymous().get(visit.address).body.contains("<b>")
   })
 }

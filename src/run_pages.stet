@@ -3,8 +3,11 @@ import error
 import markup
 import server/http { Anyone, Request, Response }
 import server/verbs { Verbs }
+import ./choices { Asked }
+import ./controls
 import ./deletion
 import ./layout { Paging, rows_per_page }
+import ./run_files { RunFiles }
 import ./state { Run, State, Summary, database }
 import ./uploads
 
@@ -73,10 +76,10 @@ fn upload_time(run: Run) -> Text {
   "{rfc_3339[..10]} {rfc_3339[11..16]} UTC"
 }
 
-fn show_run(_: Anyone, request: Request, id: Int, paging: Paging) -> Response {
+fn show_run(_: Anyone, request: Request, id: Int, asked: Asked, paging: Paging) -> Response {
   (run, outcome) = database.read(request, state => {
     found = error.found(state.runs.get(id))
-    (copy found, outcome_of(state, id, found, paging))
+    (copy found, outcome_of(state, id, found, asked, paging))
   })
 
   response = layout.respond(run.name, [], """
@@ -89,26 +92,41 @@ fn show_run(_: Anyone, request: Request, id: Int, paging: Paging) -> Response {
   if run.status is :waiting { response.header("refresh", "1") } else { response }
 }
 
-fn outcome_of(state: State, id: Int, run: Run, paging: Paging) -> Html {
+fn outcome_of(state: State, id: Int, run: Run, asked: Asked, paging: Paging) -> Html {
   match run.status {
-    :analyzed(summary) =>
-      "{layout.totals_cards(summary.totals)}<h2>Files</h2>{file_list(state, id, summary, paging)}"
+    :analyzed(summary) => "{layout.totals_cards(summary.totals)}<h2>Files</h2>{file_list(state, id, summary, asked, paging)}"
     :waiting => "<p>This trace is being analyzed. The page will reload by itself.</p>"
     :refused(bad) => "<p>This trace was refused at line {bad.line}: {bad.problem.message}.</p>"
     :stopped => "<p>This trace couldn't be analyzed, perhaps for lack of memory. The server's log says why.</p>"
   }
 }
 
-fn file_list(state: State, id: Int, summary: Summary, paging: Paging) -> Html {
-  links = paging.links(summary.files)
+fn file_list(state: State, id: Int, summary: Summary, asked: Asked, paging: Paging) -> Html {
+  choices = asked.for_run()
+  RunFiles { subtotal, files } = run_files.list(state, id, summary, choices, paging)
   if summary.files == 0 { return "<p>This trace has no faults or windows.</p>" }
 
-  var rows = List<Html>()
-  for row in state.files.all().under(id).from((id, paging.from)).limit(rows_per_page) {
-    file = row.value()
-    link: Html = "<a href='/runs/{id}/files/{row.key().1}'>{file.name}</a>"
-    rows.push("<tr><td class='text'>{link}</td>{layout.totals_cells(file.totals)}</tr>\n")
+  var shown = copy layout.columns
+  shown.push_unique(choices.figure())
+  rows = files.map<Html>(file => {
+    link: Html = "<a href='/runs/{id}/files/{file.number}'>{file.row.name}</a>"
+    "<tr><td class='text'>{link}</td>{layout.totals_cells(file.row.totals, shown)}</tr>\n"
+  })
+
+  ending = if files.is_empty() {
+    controls.no_matches
+  } else {
+    paging.links(subtotal.files, controls.parameters(asked))
   }
 
-  "<table><tr><th class='text'>File</th>{layout.totals_headings()}</tr>{rows}</table>{links}"
+  """
+    {controls.form(asked, choices)}
+    <table>
+    <tr><th class="text">File</th>{layout.totals_headings(shown)}</tr>
+    <tr class="subtotal"><td class="text">Subtotal of {subtotal.files.with_commas()} matching</td>
+    {layout.totals_cells(subtotal.totals, shown)}</tr>
+    {rows}
+    </table>
+    {ending}
+    """
 }

@@ -9,6 +9,8 @@
   td { vertical-align: top; }
   .text { text-align: left; }
   .narrow { width: auto; min-width: 20rem; }
+  .subtotal { font-weight: 600; background: #8882; }
+  .controls { display: flex; flex-wrap: wrap; align-items: baseline; gap: .8rem; margin: 1rem 0; }
   details { margin-top: 2rem; }
   dl { display: flex; flex-wrap: wrap; gap: .6rem; }
   dl div { border: 1px solid var(--rule); border-radius: .4rem; padding: .4rem .8rem; }

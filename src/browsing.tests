@@ -1,0 +1,60 @@
+// Uses a page's links and controls as a browser would, in a scenario.
+import html
+import server/scenarios { anonymous }
+
+pub data Visit { address: Text }
+
+fn Visit.body(self) -> Text {
+  reply = anonymous().get(@address)
+  expect reply.status() == 200
+  reply.body
+}
+
+fn Visit.go_to_query(edit self, query: Str) { @address = "{@address.cut('?').0}?{query}" }
+
+// Follows the link with this text, which has to lead to the same path.
+pub fn Visit.click(edit self, text: Str) {
+  tokens = html.tokens(@body())
+  at = tokens.find_where(token => token is :text(found) and found == text)
+    else panic("no such link")
+  :start(link) = tokens[at - 1] else panic("it isn't a link")
+  @go_to_query(link.get("href")?.strip_prefix("?") else panic("it leads elsewhere"))
+}
+
+// Sends the controls' form, with these values typed or chosen, and the rest as the page has them.
+pub fn Visit.submit(edit self, changes: [(Str, Str)] = []) {
+  form = (@body().cut_text(`<form class="controls">`).1 else panic("no form")).cut_text("</form>").0
+  var fields = List<(Text, Text)>(), select = "", options = List<Text>()
+  for token in html.tokens(form) {
+    :start(tag) = token else continue
+    name = tag.get("name") else ""
+    value = tag.get("value") else ""
+    match tag.name {
+      "input" => fields.push((name, value))
+      "select" => select = name
+      "option" => {
+        options.push(value)
+        if tag.get("selected") is not none { fields.push((select, value)) }
+      }
+      else => {}
+    }
+  }
+
+  for (name, value) in changes {
+    expect name != select or options.has(value)
+    fields[fields.find_where(field => field.0 == name) else panic("no such field")].1 = value
+  }
+
+  @go_to_query(
+    fields.map(field => "{field.0}={field.1.percent_encode().replace("%20", "+")}").join("&")
+  )
+}
+
+// The first and last names in the page's list of files, and how many it has.
+pub fn Visit.names(self) -> Text {
+  names = @body().split_text("<tr><td class='text'>").list()[1..].map(row => {
+    html.tokens(row).filter_map(token => if token is :text(text) { copy text } else { none })[0]
+  })
+
+  "{names[0]} to {names[names.size - 1]} ({names.size})"
+}

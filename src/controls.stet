@@ -1,0 +1,43 @@
+// The controls that search and sort a page's list of files. Each one keeps the other choices.
+import markup
+import ./choices { Asked, Choices, Order, Sort }
+import ./figures { Figure }
+
+// The form only keeps an order that was asked for, so that a new sort otherwise gets its default.
+pub fn form(asked: Asked, choices: Choices) -> Html {
+  kept_order: Html = match asked.order {
+    some(order) => "<input type='hidden' name='order' value='{order.name}'>"
+    none => ""
+  }
+
+  figure_options = Figure.all.map(figure => option(:by_figure(figure), figure.label, choices))
+  (direction, opposite) = match choices.order {
+    :asc => ("Ascending", Order.desc)
+    :desc => ("Descending", Order.asc)
+  }
+
+  reversed = "?{parameters(Asked { ..asked, order: opposite }).join("&")}"
+  """
+    <form class="controls">
+    <label>Name contains <input type="search" name="match" value="{choices.search}"></label>
+    <label>Sort by <select name="sort">{option(:by_name, "Name", choices)}{figure_options}</select></label>
+    {kept_order}<button>Show</button>
+    <span>{direction}. <a href='{reversed}'>Reverse the order</a></span>
+    </form>
+    """
+}
+
+fn option(sort: Sort, label: Str, choices: Choices) -> Html {
+  "<option value='{sort.text()}' selected={sort == choices.sort}>{label}</option>"
+}
+
+// What a link needs in its query to keep these choices, as in ["match=a%20b", "sort=used"].
+pub fn parameters(asked: Asked) -> List<Text> {
+  var kept = List<Text>()
+  if not asked.search.is_empty() { kept.push("match={asked.search.percent_encode()}") }
+  if asked.sort is some(sort) { kept.push("sort={sort}") }
+  if asked.order is some(order) { kept.push("order={order.name}") }
+  kept
+}
+
+pub const no_matches: Html = "<p>No name contains that text.</p>"
