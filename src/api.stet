@@ -1,9 +1,11 @@
-// A run's status, totals and files as JSON, for scripts.
+// A run's status, totals and files, and comparisons of runs, as JSON for scripts.
 import error
 import json { Json }
-import server/http { Anyone, Request }
+import server/http { Anyone, Request, Response }
 import server/verbs { Verbs }
 import ./choices { Asked }
+import ./comparison { Chosen }
+import ./figures { Amount }
 import ./layout { Paging }
 import ./run_files
 import ./state { Run, Summary, database }
@@ -12,6 +14,7 @@ import ./totals { Totals }
 pub fn add_routes(edit router: http.Router<()>) {
   router.read("GET /api/runs/:id", show_run)
   router.read("GET /api/runs/:id/files", list_files)
+  router.read("GET /api/compare", compare)
 }
 
 data RunReply is Json {
@@ -77,6 +80,47 @@ fn list_files(_: Anyone, request: Request, id: Int, asked: Asked, paging: Paging
       totals: file_totals_reply(file.row.totals),
     }),
     next: paging.next(found.subtotal.files),
+  }
+}
+
+data ComparisonReply {
+  runs: List<ComparedRunReply>,
+  matched: Int,
+  files: List<ComparedFileReply>,
+  next: Int?,
+}
+
+data ComparedRunReply { id: Int, name: Text, subtotal: TotalsReply }
+data ComparedFileReply { name: Text, totals: List<TotalsReply?>, change: json.RawJson }
+
+ComparisonReply is Json { writes_null = true }
+
+// The reply is written inside the read, since with many runs that takes too long to hold the core.
+fn compare(_: Anyone, request: Request, chosen: Chosen, asked: Asked, paging: Paging) -> Response {
+  database.read(request, state => {
+    runs = chosen.runs(state)
+    found = comparison.list(state, runs, asked.for_comparison(), paging)
+    http.json_of(200, ComparisonReply {
+      runs: List.filled_by(runs.size, i => ComparedRunReply {
+        id: runs[i].id,
+        name: runs[i].name,
+        subtotal: totals_reply(found.subtotals[i]),
+      }),
+      matched: found.matched,
+      files: found.files.map(file => ComparedFileReply {
+        name: file.name,
+        totals: file.in_runs.map(entry => entry.map(it => file_totals_reply(it.totals))),
+        change: amount_reply(file.change),
+      }),
+      next: paging.next(found.matched),
+    })
+  })
+}
+
+fn amount_reply(amount: Amount) -> json.RawJson {
+  match amount {
+    :count(count) => json.encode_raw(count)
+    :rate(rate) => json.encode_raw(rate)
   }
 }
 

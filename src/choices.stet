@@ -30,13 +30,15 @@ pub data Choices { search: Text, sort: Sort, order: Order }
 
 pub fn Asked.for_run(self) -> Choices { @with_defaults(:by_name) }
 
+pub fn Asked.for_comparison(self) -> Choices { @with_defaults(:by_figure(:wasted)) }
+
 fn Asked.with_defaults(self, default_sort: Sort) -> Choices {
   sort = @sort else default_sort
   default_order: Order = if sort is :by_name { :asc } else { :desc }
   Choices { search: @search, sort, order: @order else default_order }
 }
 
-// The figure to work out for each file.
+// The figure that a list has to show.
 pub fn Choices.figure(self) -> Figure {
   match @sort {
     :by_name => :wasted

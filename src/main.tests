@@ -801,3 +801,93 @@ test "a search for odd text survives the form and the links" {
     expect not anonymous().get(visit.address).body.contains("<b>")
   })
 }
+
+const second_trace = """
+  1 /db/a window 0 4
+  2 /db/a fault 0
+  3 /db/a fault 1
+  1 /db/b window 0 16
+  2 /db/b fault 0
+  3 /db/b fault 9
+  1 /db/new window 0 2
+  1 /log/x window 5 1
+  2 /log/x fault 5
+  """
+
+fn add_two_runs() {
+  for trace in [first_trace, second_trace] { add_run("trace.txt", trace) }
+}
+
+test "files are compared by their change in waste, and the same after a restart" {
+  with_server(() => {
+    add_two_runs()
+    path = "/api/compare?run=2&run=1"
+    found = anonymous().get(path)
+    expect found.int_at("runs.size") == 2 and found.text_at("runs.1.name") == "trace.txt"
+    expect found.int_at("runs.0.id") == 1 and found.int_at("runs.0.subtotal.wasted") == 12
+    expect found.int_at("runs.1.id") == 2 and found.int_at("runs.1.subtotal.wasted") == 18
+    expect found.int_at("matched") == 5 and found.json_at("next") == "null"
+    expect listed(path, "change") == "/db/b 11, /db/new 2, /log/x 0, /db/gone -3, /db/a -4"
+    for i, in_runs in [[some(3), 14], [none, 2], [0, 0], [3, none], [6, 2]] {
+      for run, wasted in in_runs {
+        match wasted {
+          some(pages) => expect found.int_at("files.{i}.totals.{run}.wasted") == pages
+          none => expect found.json_at("files.{i}.totals.{run}") == "null"
+        }
+      }
+    }
+
+    expect listed("{path}&sort=name", "change")
+      == "/db/a -4, /db/b 11, /db/gone -3, /db/new 2, /log/x 0"
+
+    power_loss()
+    start([])
+    expect anonymous().get(path).body == found.body
+  })
+}
+
+test "a rate's change to or from n/a is n/a, and comes last in either order" {
+  with_server(() => {
+    add_two_runs()
+    path = "/api/compare?run=1&run=2&sort=hit_rate&match=/db/"
+    found = anonymous().get(path)
+    expect found.json_at("runs.0.subtotal.hit_rate") == "0.8"
+    expect found.json_at("runs.1.subtotal.hit_rate") == "1"
+    expect listed(path, "change") == "/db/b 0.5, /db/a 0, /db/gone null, /db/new null"
+    expect listed("{path}&order=asc", "change") == "/db/a 0, /db/b 0.5, /db/gone null, /db/new null"
+  })
+}
+
+test "a change is from the oldest run to the newest, but any run's files are listed" {
+  with_server(() => {
+    add_two_runs()
+    add_run("again", first_trace)
+    path = "/api/compare?run=1&run=2&run=3"
+    expect listed(path, "change") == "/db/a 0, /db/b 0, /db/gone 0, /db/new 0, /log/x 0"
+    found = anonymous().get(path)
+    expect found.json_at("files.3.totals.0") == "null"
+      and found.json_at("files.3.totals.2") == "null"
+    expect found.int_at("files.3.totals.1.wasted") == 2
+  })
+}
+
+test "comparing files needs two analyzed runs, and choices that are known" {
+  with_server(() => {
+    add_two_runs()
+    add_run("broken", "oops")
+    for (query, status) in [
+      ("", 400),
+      ("run=1&run=1", 400),
+      ("run=1&run=2&sort=size", 400),
+      ("run=1&run=2&order=up", 400),
+      ("run=1&run=3", 409),
+      ("run=1&run=99", 404),
+      ("run=1&run=2&from=5", 200),
+      ("run=1&run=2&from=6", 404),
+      ("run=1&run=2&match=none", 200),
+      ("run=1&run=2&match=none&from=2", 404),
+    ] {
+      expect anonymous().get("/api/compare?{query}").status() == status
+    }
+  })
+}

@@ -34,6 +34,11 @@ pub fn list(
   }
 }
 
+// Adds up the run's matching files. `summary` is the run's.
+pub fn subtotal(state: State, run: Int, summary: Summary, choices: Choices) -> Summary {
+  if choices.search.is_empty() { summary } else { find_matches(state, run, choices).subtotal }
+}
+
 // It leaves out the files' names, which could take most of a request's memory.
 data Matches { numbers: List<Int>, amounts: List<Amount>, subtotal: Summary }
 
@@ -50,7 +55,7 @@ fn find_matches(state: State, run: Int, choices: Choices) -> Matches {
   Matches { numbers, amounts, subtotal: Summary { files: numbers.size, totals: sum } }
 }
 
-fn file_at(state: State, run: Int, number: Int) -> NumberedFile {
+pub fn file_at(state: State, run: Int, number: Int) -> NumberedFile {
   row = state.files.get((run, number)) else panic("an analyzed run has all of its files")
   NumberedFile { number, row }
 }
