@@ -1,23 +1,34 @@
-// Sets runs' totals side by side, each with its change from the oldest.
+// Sets runs' totals side by side, each with its change from the oldest, and then their files.
 import markup
 import server/http { Anyone, Request, Response }
 import server/verbs { Verbs }
-import ./comparison { Chosen }
-import ./figures { Figure }
-import ./layout
+import ./choices { Asked }
+import ./comparison { Chosen, ComparedFile }
+import ./controls
+import ./figures { Amount, Figure }
+import ./layout { Paging }
 import ./merge { AnalyzedRun }
-import ./state { database }
+import ./state { State, Summary, database }
 
 pub fn add_routes(edit router: http.Router<()>) { router.read("GET /compare", compare) }
 
-fn compare(_: Anyone, request: Request, chosen: Chosen) -> Response {
-  runs = database.read(request, state => chosen.runs(state))
-  headings = runs.map<Html>(run => "<th><a href='/runs/{run.id}'>{run.name}</a></th>")
-  rows = Figure.all.map(figure => figure_row(figure, runs))
-  layout.respond("Comparison", [], """
-    <table><tr><th></th>{headings}</tr>{rows}</table>
-    <p class="note">Each change is from the first run, which is the oldest.</p>
-    """)
+fn compare(_: Anyone, request: Request, chosen: Chosen, asked: Asked, paging: Paging) -> Response {
+  database.read(request, state => {
+    runs = chosen.runs(state)
+    rows = Figure.all.map(figure => figure_row(figure, runs))
+    layout.respond("Comparison", [], """
+      <table><tr><th></th>{headings(runs)}</tr>{rows}</table>
+      <p class="note">Each change is from the first run, which is the oldest.</p>
+      <h2>Files</h2>
+      {file_list(state, runs, asked, paging)}
+      """)
+  })
+}
+
+fn headings(runs: [AnalyzedRun]) -> List<Html> {
+  runs.map<Html>(run => {
+    "<th><a href='/runs/{run.id}'>{run.name}</a> <span class='note'>(run {run.id})</span></th>"
+  })
 }
 
 fn figure_row(figure: Figure, runs: [AnalyzedRun]) -> Html {
@@ -36,3 +47,54 @@ fn figure_row(figure: Figure, runs: [AnalyzedRun]) -> Html {
 
   "<tr><th class='text'>{figure.label}</th>{cells}</tr>\n"
 }
+
+fn file_list(state: State, runs: [AnalyzedRun], asked: Asked, paging: Paging) -> Html {
+  choices = asked.for_comparison()
+  found = comparison.list(state, runs, choices, paging)
+  if runs.all(run => run.summary.files == 0) {
+    return "<p>These traces have no faults or windows.</p>"
+  }
+
+  ids = runs.map(run => run.id)
+  figure = choices.figure()
+  ending = if found.matched == 0 {
+    controls.no_matches
+  } else {
+    paging.links(found.matched, controls.parameters(asked, ids))
+  }
+
+  """
+    {controls.form(asked, choices, ids)}
+    <table>
+    <caption>{figure.label} in each run, and the change from the oldest to the newest</caption>
+    <tr><th class="text">File</th>{headings(runs)}<th>Change</th></tr>
+    {subtotal_row(found.matched, found.subtotals, figure)}
+    {found.files.map(file => file_row(file, ids, figure))}
+    </table>
+    {ending}
+    """
+}
+
+fn subtotal_row(matched: Size, subtotals: [Summary], figure: Figure) -> Html {
+  amounts = subtotals.map(subtotal => figure.amount(subtotal.totals))
+  cells = amounts.map<Html>(amount => "<td>{amount.shown()}</td>")
+  """
+    <tr class="subtotal"><td class="text">Subtotal of {matched.with_commas()} matching</td>
+    {cells}{change_cell(figures.change(amounts[0], amounts[amounts.size - 1]))}</tr>
+    """
+}
+
+fn file_row(file: ComparedFile, ids: [Int], figure: Figure) -> Html {
+  var cells = List<Html>()
+  for i, id in ids {
+    cells.push(match file.in_runs[i] {
+      some(it) =>
+        "<td><a href='/runs/{id}/files/{it.number}'>{figure.amount(it.totals).shown()}</a></td>"
+      none => "<td class='note'>absent</td>"
+    })
+  }
+
+  "<tr><td class='text'>{file.name}</td>{cells}{change_cell(file.change)}</tr>\n"
+}
+
+fn change_cell(change: Amount) -> Html { "<td>{change.shown_as_change() else "n/a"}</td>" }

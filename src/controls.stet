@@ -3,8 +3,10 @@ import markup
 import ./choices { Asked, Choices, Order, Sort }
 import ./figures { Figure }
 
-// The form only keeps an order that was asked for, so that a new sort otherwise gets its default.
-pub fn form(asked: Asked, choices: Choices) -> Html {
+// `runs` are the ids of a comparison's runs. The form only keeps an order that was asked for, so
+// that a new sort otherwise gets its default.
+pub fn form(asked: Asked, choices: Choices, runs: [Int] = []) -> Html {
+  kept_runs = runs.map<Html>(id => "<input type='hidden' name='run' value='{id}'>")
   kept_order: Html = match asked.order {
     some(order) => "<input type='hidden' name='order' value='{order.name}'>"
     none => ""
@@ -16,12 +18,12 @@ pub fn form(asked: Asked, choices: Choices) -> Html {
     :desc => ("Descending", Order.asc)
   }
 
-  reversed = "?{parameters(Asked { ..asked, order: opposite }).join("&")}"
+  reversed = "?{parameters(Asked { ..asked, order: opposite }, runs).join("&")}"
   """
     <form class="controls">
     <label>Name contains <input type="search" name="match" value="{choices.search}"></label>
     <label>Sort by <select name="sort">{option(:by_name, "Name", choices)}{figure_options}</select></label>
-    {kept_order}<button>Show</button>
+    {kept_runs}{kept_order}<button>Show</button>
     <span>{direction}. <a href='{reversed}'>Reverse the order</a></span>
     </form>
     """
@@ -32,8 +34,8 @@ fn option(sort: Sort, label: Str, choices: Choices) -> Html {
 }
 
 // What a link needs in its query to keep these choices, as in ["match=a%20b", "sort=used"].
-pub fn parameters(asked: Asked) -> List<Text> {
-  var kept = List<Text>()
+pub fn parameters(asked: Asked, runs: [Int] = []) -> List<Text> {
+  var kept = runs.map(id => "run={id}")
   if not asked.search.is_empty() { kept.push("match={asked.search.percent_encode()}") }
   if asked.sort is some(sort) { kept.push("sort={sort}") }
   if asked.order is some(order) { kept.push("order={order.name}") }

@@ -402,7 +402,9 @@ test "runs are compared with the oldest" {
     add_run("tuned", "1 a.db window 0 2\n2 a.db fault 0\n3 a.db fault 5")
     add_run("empty", "")
     text = text_of("/compare?run=3&run=1&run=2&run=1")
-    expect text.contains("base tuned empty Hit rate 75.00% 50.00% (−25.00 points) n/a Faults")
+    expect text.contains(
+      "base (run 1) tuned (run 2) empty (run 3) Hit rate 75.00% 50.00% (−25.00 points) n/a Faults"
+    )
     expect text.contains("Uncredited 1 1 (+0) 0 (−1) Use rate 20.00% 50.00% (+30.00 points) n/a")
   })
 }
@@ -887,7 +889,70 @@ test "comparing files needs two analyzed runs, and choices that are known" {
       ("run=1&run=2&match=none", 200),
       ("run=1&run=2&match=none&from=2", 404),
     ] {
-      expect anonymous().get("/api/compare?{query}").status() == status
+      for path in ["/api/compare", "/compare"] {
+        expect anonymous().get("{path}?{query}").status() == status
+      }
     }
+  })
+}
+
+test "a comparison's page lists each file's waste, linked to its page in that run" {
+  with_server(() => {
+    add_two_runs()
+    path = "/compare?run=2&run=1"
+    expect text_of(path).ends_with(
+      "Wasted pages in each run, and the change from the oldest to the newest "
+        + "File trace.txt (run 1) trace.txt (run 2) Change Subtotal of 5 matching 12 18 +6 "
+        + "/db/b 3 14 +11 /db/new absent 2 +2 /log/x 0 0 +0 /db/gone 3 absent −3 /db/a 6 2 −4"
+    )
+
+    expect link_on("{path}&match=new", "2") == "/runs/2/files/3"
+    expect link_on("{path}&match=gone", "3") == "/runs/1/files/3"
+    expect text_of("{path}&sort=name&order=desc&match=e")
+      .ends_with("Subtotal of 2 matching 3 2 −1 /db/new absent 2 +2 /db/gone 3 absent −3")
+    expect text_of("{path}&match=/DB/")
+      .ends_with("Subtotal of 0 matching 0 0 +0 No name contains that text.")
+  })
+}
+
+test "a comparison's page shows the sorted figure, below the whole runs' figures" {
+  with_server(() => {
+    add_two_runs()
+    text = text_of("/compare?run=1&run=2&sort=hit_rate&match=/db/")
+    expect text.contains("Hit rate 66.67% 100.00% (+33.33 points) Faults 6 5 (−1)")
+    expect text.contains("Hit rate in each run")
+      and text.ends_with(
+        "Subtotal of 4 matching 80.00% 100.00% +20.00 points /db/b 50.00% 100.00% +50.00 points "
+          + "/db/a 100.00% 100.00% +0.00 points /db/gone n/a absent n/a /db/new absent n/a n/a"
+      )
+  })
+}
+
+test "runs with no files can be compared" {
+  with_server(() => {
+    for _ in 0..2 { add_run("empty", "") }
+    expect text_of("/compare?run=1&run=2").ends_with("These traces have no faults or windows.")
+    expect listed("/api/compare?run=1&run=2", "change") == ""
+  })
+}
+
+test "each control on a comparison's page keeps the runs and the other choices" {
+  with_server(() => {
+    for trace in ["", "1 <b>24 fault 0", many_files()] { add_run("<b>run", trace) }
+    var visit = Visit { address: "/compare?run=3&run=1&run=2" }
+    expect visit.names() == "f250 to f151 (100)"
+    visit.submit([("match", "1")])
+    expect visit.names() == "f241 to f114 (100)"
+    visit.click("Next")
+    expect visit.names() == "f113 to f001 (33)"
+    visit.click("Reverse the order")
+    expect visit.names() == "f001 to f180 (100)"
+    visit.click("Next")
+    visit.click("Previous")
+    expect visit.address == "/compare?from=1&run=1&run=2&run=3&match=1&sort=wasted&order=asc"
+    visit.submit([("sort", "name"), ("match", "24")])
+    expect visit.address == "/compare?match=24&sort=name&run=1&run=2&run=3&order=asc"
+    expect visit.names() == "<b>24 to f249 (14)"
+    expect not anonymous().get(visit.address).body.contains("<b>")
   })
 }

@@ -9,6 +9,7 @@
   td { vertical-align: top; }
   .text { text-align: left; }
   .narrow { width: auto; min-width: 20rem; }
+  caption { text-align: left; padding: .3rem .6rem; }
   .subtotal { font-weight: 600; background: #8882; }
   .controls { display: flex; flex-wrap: wrap; align-items: baseline; gap: .8rem; margin: 1rem 0; }
   details { margin-top: 2rem; }
