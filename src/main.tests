@@ -1,5 +1,7 @@
 // These tests run the real server on a simulated network, disk and clock.
+import json
 import multipart
+import random
 import tasks
 import server/store
 import server/scenarios {
@@ -7,6 +9,7 @@ import server/scenarios {
   main_host, set_disk_fault, TestClient,
 }
 import ./browsing { Visit }
+import ./list_model { DrawnFile, DrawnRun }
 import ./model { Event, PlainFile }
 
 with scenarios
@@ -954,5 +957,129 @@ test "each control on a comparison's page keeps the runs and the other choices" 
     expect visit.address == "/compare?match=24&sort=name&run=1&run=2&run=3&order=asc"
     expect visit.names() == "<b>24 to f249 (14)"
     expect not anonymous().get(visit.address).body.contains("<b>")
+  })
+}
+
+fn expect_figures(totals: json.Node, files: [DrawnFile]) {
+  for figure in figure_names + ["files"] {
+    expect totals.at(figure).opt_float() == list_model.value_of(files, figure)
+  }
+}
+
+// Follows `next` from the first page to the last.
+fn pages_of(path: Str) -> List<json.Doc> {
+  var pages = List<json.Doc>(), from: Int? = 1
+  while from is some(first) {
+    page = json.parse(anonymous().get("{path}&from={first}").body)
+    from = page.at("next").opt_int()
+    expect from is none or (from == first + 100 and page.at("files").items().count() == 100)
+    pages.push(page)
+  }
+
+  pages
+}
+
+fn expect_run_list(path: Str, run: DrawnRun, search: Str, rows: [list_model.Row]) {
+  var names = List<Text>()
+  for page in pages_of(path) {
+    expect page.at("matched").int() == rows.size
+    expect_figures(page.at("subtotal"), run.matching(search))
+    for file in page.at("files").items() {
+      name = file.at("name").text()
+      expect file.at("number").int() == run.number_of(name)
+      expect_figures(file.at("totals"), run.named(name))
+      names.push(name)
+    }
+  }
+
+  expect names == rows.map(row => copy row.name)
+}
+
+fn expect_comparison(path: Str, runs: [DrawnRun], search: Str, rows: [list_model.Row]) {
+  var found = List<list_model.Row>()
+  for page in pages_of(path) {
+    expect page.at("matched").int() == rows.size
+    for i, run in runs {
+      expect_figures(page.at("runs").item(i).at("subtotal"), run.matching(search))
+    }
+
+    for file in page.at("files").items() {
+      name = file.at("name").text()
+      found.push(list_model.Row { name, value: file.at("change").opt_float() })
+      for i, run in runs {
+        totals = file.at("totals").item(i)
+        named = run.named(name)
+        if named.is_empty() {
+          expect totals.json() == "null"
+        } else {
+          expect_figures(totals, named)
+        }
+      }
+    }
+  }
+
+  expect found == rows
+}
+
+type RunCount = Int where 2 <= it <= 5
+
+test "paging through any list gives what a plain reading of the rules does" (
+  seed: u64,
+  count: RunCount,
+) {
+  set_time_limit(120s)
+  with_server(() => {
+    var rng = random.new(seed)
+    runs = List.filled_by(count, _ => list_model.draw_run(edit rng))
+    for run in runs { add_run("drawn", run.trace()) }
+
+    chosen = List.filled_by(count, i => "run={count - i}").join("&")
+    for _ in 0..2 {
+      search = ["", "", "a", "é/", "b"][rng.below(5)]
+      sort = (figure_names + ["name", "name"])[rng.below(12)]
+      order = ["asc", "desc"][rng.below(2)]
+      query = "match={search.percent_encode()}&sort={sort}&order={order}"
+      rows = list_model.plain_list(runs, search, sort, order == "desc")
+      expect_comparison("/api/compare?{chosen}&{query}", runs, search, rows)
+
+      own_rows = list_model.plain_list(runs[1..2], search, sort, order == "desc")
+      expect_run_list("/api/runs/2/files?{query}", runs[1], search, own_rows)
+    }
+  })
+}
+
+// Whether the changes over all of the pages add up to the change between these two totals.
+fn changes_add_up(pages: [json.Doc], figure: Str, oldest: json.Node, newest: json.Node) -> Bool {
+  pages.sum(page => page.at("files").items().map(file => file.at("change").int()).sum())
+    == newest.at(figure).int() - oldest.at(figure).int()
+}
+
+test "no change in a count goes missing from a comparison" (seed: u64) {
+  set_time_limit(120s)
+  with_server(() => {
+    var rng = random.new(seed)
+    for _ in 0..3 { add_run("drawn", list_model.draw_run(edit rng).trace()) }
+    counts = figure_names.filter(name => not name.ends_with("_rate"))
+    figure = counts[rng.below(counts.size)]
+    path = "/api/compare?run=1&run=2&run=3&sort={figure}"
+    (oldest, newest) = (json.parse(finished(1).body), json.parse(finished(3).body))
+    expect changes_add_up(pages_of(path), figure, oldest.at("totals"), newest.at("totals"))
+
+    pages = pages_of("{path}&match=B")
+    runs = pages[0].at("runs")
+    expect changes_add_up(pages, figure, runs.item(0).at("subtotal"), runs.item(2).at("subtotal"))
+  })
+}
+
+test "a list that's read while its run is deleted is whole, or not found" {
+  with_server(() => {
+    add_two_runs()
+    path = each("/api/compare?run=1&run=2", "/api/runs/2/files?sort=wasted")
+    whole = anonymous().get(path).body
+    simulate(only: [], () => {
+      (reply, _, _) =
+        tasks.all(() => anonymous().get(path), () => delete(2), () => add_run("new", sample))
+      expect reply.status() == 404 or reply.body == whole
+    })
   })
 }

@@ -1,0 +1,94 @@
+// Drawn runs, and the lists of their files that a plain reading of the rules gives. It shares no
+// code with the program.
+import random
+
+// It has `windows` windows of `length` pages. `hits` faults come on the first one's first page, and
+// `misses` come outside them all.
+pub data DrawnFile { name: Text, windows: Int, length: Int, hits: Int, misses: Int }
+pub data DrawnRun { files: List<DrawnFile> }
+
+// The names overlap between runs and begin with each other, and the counts are small, so many tie.
+pub fn draw_run(edit rng: random.Rng) -> DrawnRun {
+  var names = Set<Text>()
+  for _ in 0..[0, 3, 30, 300][rng.below(4)] {
+    names.add(
+      List.filled_by(1 + rng.below(5), _ => copy ["a", "B", "é", "/"][rng.below(4)]).join("")
+    )
+  }
+
+  DrawnRun {
+    files: names.keys().map(name => {
+      windows = rng.below(3)
+      hits = if windows == 0 { 0 } else { rng.below(4) }
+      misses = rng.below(3) + if windows == 0 { 1 } else { 0 }
+      DrawnFile { name, windows, length: 1 + rng.below(4), hits, misses }
+    }),
+  }
+}
+
+pub fn DrawnRun.trace(self) -> Text {
+  @files
+    .map(file => {
+      List.filled_by(file.windows, i => "1 {file.name} window {10 * i} {file.length}\n").join("")
+        + "2 {file.name} fault 0\n".repeat(file.hits)
+        + "2 {file.name} fault 99\n".repeat(file.misses)
+    })
+    .join("")
+}
+
+pub fn DrawnRun.matching(self, search: Str) -> List<DrawnFile> {
+  @files.filter(file => file.name.contains(search))
+}
+
+// It's empty if the run lacks the file.
+pub fn DrawnRun.named(self, name: Str) -> List<DrawnFile> {
+  @files.filter(file => file.name == name)
+}
+
+pub fn DrawnRun.number_of(self, name: Str) -> Int { @files.count(file => file.name <= name) }
+
+// A figure of these files together, by its JSON name. The counts are small enough to be floats.
+pub fn value_of(files: [DrawnFile], figure: Str) -> F64? {
+  hits = files.sum(file => file.hits)
+  faults = files.sum(file => file.hits + file.misses)
+  windows = files.sum(file => file.windows)
+  prefetched = files.sum(file => file.windows * file.length)
+  used = files.count(file => file.hits > 0)
+  match figure {
+    "files" => F64(files.size)
+    "hit_rate" => if faults == 0 { none } else { F64(hits) / F64(faults) }
+    "faults" => F64(faults)
+    "credited" => F64(hits)
+    "uncredited" => F64(faults - hits)
+    "use_rate" => if prefetched == 0 { none } else { F64(used) / F64(prefetched) }
+    "prefetched" => F64(prefetched)
+    "used" => F64(used)
+    "wasted" => F64(prefetched - used)
+    "windows" => F64(windows)
+    "unused_windows" => F64(windows - used)
+    else => panic("no such figure")
+  }
+}
+
+pub data Row { name: Text, value: F64? }
+
+// The whole list. A row's value is its figure if there's one run, and otherwise its change.
+pub fn plain_list(runs: [DrawnRun], search: Str, sort: Str, is_descending: Bool) -> List<Row> {
+  figure = if sort == "name" { "wasted" } else { sort }
+  names = Set.of(runs.flat_map(run => run.matching(search).map(file => copy file.name))).keys()
+  rows = names.sorted().map(name => Row { name, value: value_in(runs, name, figure) })
+  if sort == "name" {
+    return if is_descending { rows.reversed() } else { rows }
+  }
+
+  var values = rows.filter_map(row => row.value).sorted()
+  values.dedup()
+  if is_descending { values.reverse() }
+  values.flat_map(value => rows.filter(row => row.value == value))
+    + rows.filter(row => row.value is none)
+}
+
+fn value_in(runs: [DrawnRun], name: Str, figure: Str) -> F64? {
+  newest = try value_of(runs[runs.size - 1].named(name), figure)
+  if runs.size == 1 { newest } else { newest - try value_of(runs[0].named(name), figure) }
+}
