@@ -3,7 +3,8 @@
 An HTTP service that shows whether prefetching fetched what programs later read. Upload a trace of
 page faults and readahead windows. It's analyzed in the background, and the pages then show each
 file's windows, the faults that each one served, the faults that none covered and the pages that
-were wasted. Check two or more runs in the list to compare them.
+were wasted. Check two or more runs in the list to compare them. A run's files and a
+comparison's can be searched, and ranked by any figure.
 
 **Nobody signs in.** Anyone who can reach the server can see, upload and delete runs.
 
@@ -23,6 +24,34 @@ From a script:
 The first answers with the run's `id`. Send an `idempotency-key` header to make it safe to retry. The
 second has the run's `status`: `waiting`, `analyzed` (with `totals`), `refused` (with `bad_line`) or
 `stopped`.
+
+## Finding files
+
+    curl '127.0.0.1:8080/api/runs/1/files?match=/data/&sort=wasted'
+    curl '127.0.0.1:8080/api/compare?run=1&run=2&sort=hit_rate&order=asc'
+
+These give 100 files at a time, and take the same choices as a run's page and a comparison's:
+- `match` keeps the files whose name contains that exact text.
+- `sort` is `name`, `hit_rate`, `faults`, `credited`, `uncredited`, `use_rate`, `prefetched`, `used`,
+  `wasted`, `windows` or `unused_windows`. The default is `name` for a run, and `wasted` for a
+  comparison, where a figure ranks by its change from the oldest run to the newest.
+- `order` is `asc` or `desc`. The default is `asc` for names and `desc` for figures.
+- `from` is the first row to give, counting from 1. A reply's `next` is the next page's, or null.
+
+A run's reply is `{"matched", "subtotal", "files": [{"name", "number", "totals"}], "next"}`. `matched`
+and `subtotal` cover all of the matching files, and `number` is the one in the file's address.
+
+A comparison's is `{"runs": [{"id", "name", "subtotal"}], "matched", "files": [{"name", "totals",
+"change"}], "next"}`. Runs are oldest first, and `totals` has an entry for each, which is null where
+the file is absent. `change` is in the sorted figure, or in wasted pages if the sort is by name.
+
+An unknown `sort` or `order`, or fewer than two runs, gets 400. An unknown run, or a `from` past the
+end, gets 404, and a run that isn't analyzed gets 409.
+
+**One request can search, rank or pair up to 1,000,000 files,** counted over the chosen runs, whether
+they match or not. Past that the JSON gets 422, a run's page lists all of its files by name, and a
+comparison's has just the totals. A run of any size can be listed by name. Comparing two runs of
+100,000 files takes about 0.1 s, and a million files take about 0.5 s and 100 MB of memory.
 
 ## Traces
 

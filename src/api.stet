@@ -7,6 +7,7 @@ import ./choices { Asked }
 import ./comparison { Chosen }
 import ./figures { Amount }
 import ./layout { Paging }
+import ./ranking
 import ./run_files
 import ./state { Run, Summary, database }
 import ./totals { Totals }
@@ -68,7 +69,7 @@ fn list_files(_: Anyone, request: Request, id: Int, asked: Asked, paging: Paging
   found = database.read(request, state => {
     :analyzed(summary) = error.found(state.runs.get(id)).status
       else fail error.new(409, "Only an analyzed run has files.")
-    run_files.list(state, id, summary, asked.for_run(), paging)
+    run_files.list(state, id, summary, asked.for_run(), paging) else fail too_many_files()
   })
 
   FilesReply {
@@ -99,7 +100,7 @@ ComparisonReply is Json { writes_null = true }
 fn compare(_: Anyone, request: Request, chosen: Chosen, asked: Asked, paging: Paging) -> Response {
   database.read(request, state => {
     runs = chosen.runs(state)
-    found = comparison.list(state, runs, asked.for_comparison(), paging)
+    found = comparison.list(state, runs, asked.for_comparison(), paging) else fail too_many_files()
     http.json_of(200, ComparisonReply {
       runs: List.filled_by(runs.size, i => ComparedRunReply {
         id: runs[i].id,
@@ -115,6 +116,14 @@ fn compare(_: Anyone, request: Request, chosen: Chosen, asked: Asked, paging: Pa
       next: paging.next(found.matched),
     })
   })
+}
+
+fn too_many_files() -> error.Error {
+  error.new(
+    422,
+    "At most {ranking.max_files} files can be searched, ranked or paired.",
+    code: "too_many_files",
+  )
 }
 
 fn amount_reply(amount: Amount) -> json.RawJson {

@@ -8,6 +8,7 @@ import ./controls
 import ./figures { Amount, Figure }
 import ./layout { Paging }
 import ./merge { AnalyzedRun }
+import ./ranking
 import ./state { State, Summary, database }
 
 pub fn add_routes(edit router: http.Router<()>) { router.read("GET /compare", compare) }
@@ -50,7 +51,10 @@ fn figure_row(figure: Figure, runs: [AnalyzedRun]) -> Html {
 
 fn file_list(state: State, runs: [AnalyzedRun], asked: Asked, paging: Paging) -> Html {
   choices = asked.for_comparison()
-  found = comparison.list(state, runs, choices, paging)
+  found = comparison.list(state, runs, choices, paging) else return """
+    <p>These runs have more than {ranking.max_files.with_commas()} files in all, which is too many to
+    pair, so only their totals are compared.</p>
+    """
   if runs.all(run => run.summary.files == 0) {
     return "<p>These traces have no faults or windows.</p>"
   }

@@ -35,8 +35,10 @@ pub data ComparedFile { name: Text, in_runs: List<FileInRun?>, change: Amount }
 // them.
 pub data ComparedFiles { matched: Size, subtotals: List<Summary>, files: List<ComparedFile> }
 
-// Fails with 404 if the page is past the end.
-pub fn list(state: State, runs: [AnalyzedRun], choices: Choices, paging: Paging) -> ComparedFiles {
+// Returns none if the runs have too many files to pair, and fails with 404 if the page is past the
+// end.
+pub fn list(state: State, runs: [AnalyzedRun], choices: Choices, paging: Paging) -> ComparedFiles? {
+  if runs.sum(run => run.summary.files) > ranking.max_files { return none }
   merged = merge.matching_files(state, runs, choices.search, choices.figure())
   groups = group_by_name(merged)
   changes =

@@ -1,6 +1,6 @@
 // Searches and ranks one run's files. It works from the saved rows alone, so it suits a run that
 // any release analyzed.
-import ./choices { Choices }
+import ./choices { Choices, Order }
 import ./figures { Amount }
 import ./layout { Paging }
 import ./ranking
@@ -12,26 +12,40 @@ pub data NumberedFile { number: Int, row: FileRow }
 // `subtotal` covers all of the matching files, and `files` has one page of them.
 pub data RunFiles { subtotal: Summary, files: List<NumberedFile> }
 
-// `summary` is the run's. Fails with 404 if the page is past the end.
+// `summary` is the run's. Returns none if it has too many files to search or rank, and fails with
+// 404 if the page is past the end.
 pub fn list(
   state: State,
   run: Int,
   summary: Summary,
   choices: Choices,
   paging: Paging,
-) -> RunFiles {
-  // Files are numbered in the order of their names, so this reads just the page's rows.
+) -> RunFiles? {
   if choices.search.is_empty() and choices.sort is :by_name {
-    positions = ranking.page_by_name(summary.files, choices.order, paging)
-    return RunFiles { subtotal: summary, files: positions.map(at => file_at(state, run, at + 1)) }
+    return RunFiles {
+      subtotal: summary,
+      files: by_name(state, run, summary, choices.order, paging),
+    }
   }
 
+  if summary.files > ranking.max_files { return none }
   matches = find_matches(state, run, choices)
   positions = ranking.page(matches.amounts, choices, paging)
   RunFiles {
     subtotal: matches.subtotal,
     files: positions.map(at => file_at(state, run, matches.numbers[at])),
   }
+}
+
+// Files are numbered in the order of their names, so this reads just the page's rows.
+pub fn by_name(
+  state: State,
+  run: Int,
+  summary: Summary,
+  order: Order,
+  paging: Paging,
+) -> List<NumberedFile> {
+  ranking.page_by_name(summary.files, order, paging).map(at => file_at(state, run, at + 1))
 }
 
 // Adds up the run's matching files. `summary` is the run's.

@@ -6,8 +6,10 @@ import server/verbs { Verbs }
 import ./choices { Asked }
 import ./controls
 import ./deletion
+import ./figures { Figure }
 import ./layout { Paging, rows_per_page }
-import ./run_files { RunFiles }
+import ./ranking
+import ./run_files { NumberedFile, RunFiles }
 import ./state { Run, State, Summary, database }
 import ./uploads
 
@@ -104,14 +106,15 @@ fn outcome_of(state: State, id: Int, run: Run, asked: Asked, paging: Paging) -> 
 fn file_list(state: State, id: Int, summary: Summary, asked: Asked, paging: Paging) -> Html {
   choices = asked.for_run()
   RunFiles { subtotal, files } = run_files.list(state, id, summary, choices, paging)
+    else return unranked_list(state, id, summary, asked, paging)
   if summary.files == 0 { return "<p>This trace has no faults or windows.</p>" }
 
   var shown = copy layout.columns
   shown.push_unique(choices.figure())
-  rows = files.map<Html>(file => {
-    link: Html = "<a href='/runs/{id}/files/{file.number}'>{file.row.name}</a>"
-    "<tr><td class='text'>{link}</td>{layout.totals_cells(file.row.totals, shown)}</tr>\n"
-  })
+  subtotal_row: Html = """
+    <tr class="subtotal"><td class="text">Subtotal of {subtotal.files.with_commas()} matching</td>
+    {layout.totals_cells(subtotal.totals, shown)}</tr>
+    """
 
   ending = if files.is_empty() {
     controls.no_matches
@@ -119,14 +122,24 @@ fn file_list(state: State, id: Int, summary: Summary, asked: Asked, paging: Pagi
     paging.links(subtotal.files, controls.parameters(asked))
   }
 
+  "{controls.form(asked, choices)}{file_table(id, files, shown, subtotal_row)}{ending}"
+}
+
+fn unranked_list(state: State, id: Int, summary: Summary, asked: Asked, paging: Paging) -> Html {
   """
-    {controls.form(asked, choices)}
-    <table>
-    <tr><th class="text">File</th>{layout.totals_headings(shown)}</tr>
-    <tr class="subtotal"><td class="text">Subtotal of {subtotal.files.with_commas()} matching</td>
-    {layout.totals_cells(subtotal.totals, shown)}</tr>
-    {rows}
-    </table>
-    {ending}
+    {controls.form(asked, asked.for_run())}
+    <p>This run has more than {ranking.max_files.with_commas()} files, which is too many to search or
+    rank, so all of them are listed by name.</p>
+    {file_table(id, run_files.by_name(state, id, summary, :asc, paging), layout.columns)}
+    {paging.links(summary.files, controls.parameters(asked))}
     """
+}
+
+fn file_table(id: Int, files: [NumberedFile], shown: [Figure], subtotal_row: Html = "") -> Html {
+  rows = files.map<Html>(file => {
+    link: Html = "<a href='/runs/{id}/files/{file.number}'>{file.row.name}</a>"
+    "<tr><td class='text'>{link}</td>{layout.totals_cells(file.row.totals, shown)}</tr>\n"
+  })
+
+  "<table><tr><th class='text'>File</th>{layout.totals_headings(shown)}</tr>{subtotal_row}{rows}</table>"
 }
