@@ -18,6 +18,8 @@ pub table Figure | label: Str {
 pub type Amount = count(Int) | rate(F64?)
 
 pub fn Figure.amount(self, totals: Totals) -> Amount {
+  claim if self is :hit_rate | :use_rate { is_share(result) } else { result is :count(_) }
+
   match self {
     :hit_rate => :rate(totals.hit_rate())
     :faults => :count(totals.faults())
@@ -30,6 +32,10 @@ pub fn Figure.amount(self, totals: Totals) -> Amount {
     :windows => :count(totals.windows)
     :unused_windows => :count(totals.unused_windows)
   }
+}
+
+pub spec fn is_share(amount: Amount) -> Bool {
+  amount is :rate(none) or (amount is :rate(some(rate)) and 0.0 <= rate <= 1.0)
 }
 
 // It's "n/a" if either rate is.

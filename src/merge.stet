@@ -1,8 +1,8 @@
 // Reads several runs' files as one list, in the order of their names. It holds one name from each
 // run at a time, since a million names can take gigabytes.
-import server/store
 import ./figures { Amount, Figure }
-import ./state { FileKey, FileRow, State, Summary }
+import ./run_files { next_row }
+import ./state { FileRow, State, Summary }
 
 pub data AnalyzedRun { id: Int, name: Text, summary: Summary }
 
@@ -50,10 +50,4 @@ pub fn matching_files(
 
 fn comes_first(a: Head, b: Head) -> Bool {
   a.row.name < b.row.name or (a.row.name == b.row.name and a.column < b.column)
-}
-
-// A walk is several times faster than looking up each key.
-fn next_row(edit walk: store.Iter<FileKey, FileRow, store.OnDisk>, key: FileKey) -> FileRow {
-  if walk.next() is some(row) and row.key() == key { return row.value() }
-  panic("an analyzed run has all of its files")
 }

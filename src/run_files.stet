@@ -1,10 +1,11 @@
 // Searches and ranks one run's files. It works from the saved rows alone, so it suits a run that
 // any release analyzed.
+import server/store
 import ./choices { Choices, Order }
-import ./figures { Amount }
+import ./figures { Amount, Figure }
 import ./layout { Paging }
 import ./ranking
-import ./state { FileRow, State, Summary }
+import ./state { FileKey, FileRow, State, Summary }
 import ./totals { Totals }
 
 pub data NumberedFile { number: Int, row: FileRow }
@@ -21,20 +22,50 @@ pub fn list(
   choices: Choices,
   paging: Paging,
 ) -> RunFiles? {
+  spec numbers = matching_numbers(state, run, summary.files, choices.search)
+  spec amounts = numbers.map(number => choices.figure().amount(row_at(state, run, number).totals))
+  claim if summary.files <= 1_000_000 and paging.from <= max(numbers.size, 1) {
+    succeeds and result is not none
+  }
+
+  claim if succeeds and result is some(found) {
+    found.subtotal.files == numbers.size
+      and (is_sum(found.subtotal, state, run, numbers)
+        or (choices.search.is_empty() and found.subtotal == summary))
+  }
+
+  claim if succeeds and result is some(found) {
+    found.files.size == min(100, numbers.size - (paging.from - 1))
+      and every i, file in found.files {
+        state.files.row((run, file.number)) == file.row and any at in 0..numbers.size {
+          numbers[at] == file.number and ranking.place_of(amounts, choices, at) == paging.from + i
+        }
+      }
+  }
+
   if choices.search.is_empty() and choices.sort is :by_name {
-    return RunFiles {
-      subtotal: summary,
-      files: by_name(state, run, summary, choices.order, paging),
+    files = by_name(state, run, summary, choices.order, paging)
+    prove numbers == range_list(1, summary.files + 1)
+    prove every i, file in files {
+      numbers[file.number - 1] == file.number
+        and ranking.place_of(amounts, choices, file.number - 1) == paging.from + i
     }
+
+    return RunFiles { subtotal: summary, files }
   }
 
   if summary.files > ranking.max_files { return none }
-  matches = find_matches(state, run, choices)
+  matches = find_matches(state, run, summary.files, choices)
   positions = ranking.page(matches.amounts, choices, paging)
-  RunFiles {
-    subtotal: matches.subtotal,
-    files: positions.map(at => file_at(state, run, matches.numbers[at])),
+  files = positions.map(at => file_at(state, run, matches.numbers[at]))
+  prove identical(matches.amounts, amounts)
+  prove every file in files { state.files.row((run, file.number)) == file.row }
+  prove every i, file in files {
+    numbers[positions[i]] == file.number
+      and ranking.place_of(amounts, choices, positions[i]) == paging.from + i
   }
+
+  RunFiles { subtotal: matches.subtotal, files }
 }
 
 // Files are numbered in the order of their names, so this reads just the page's rows.
@@ -45,23 +76,62 @@ pub fn by_name(
   order: Order,
   paging: Paging,
 ) -> List<NumberedFile> {
+  claim fails == (paging.from > max(summary.files, 1))
+  claim if succeeds { result.size == min(100, summary.files - (paging.from - 1)) }
+  claim if succeeds {
+    every i, file in result {
+      state.files.row((run, file.number)) == file.row
+        and 1 <= file.number <= summary.files
+        and ranking.place_by_name(summary.files, order, file.number - 1) == paging.from + i
+    }
+  }
+
   ranking.page_by_name(summary.files, order, paging).map(at => file_at(state, run, at + 1))
 }
 
 // Adds up the run's matching files. `summary` is the run's.
 pub fn subtotal(state: State, run: Int, summary: Summary, choices: Choices) -> Summary {
-  if choices.search.is_empty() { summary } else { find_matches(state, run, choices).subtotal }
+  claim if choices.search.is_empty() {
+    result == summary
+  } else {
+    is_sum(result, state, run, matching_numbers(state, run, summary.files, choices.search))
+  }
+
+  if choices.search.is_empty() {
+    summary
+  } else {
+    find_matches(state, run, summary.files, choices).subtotal
+  }
 }
 
 // It leaves out the files' names, which could take most of a request's memory.
 data Matches { numbers: List<Int>, amounts: List<Amount>, subtotal: Summary }
 
-fn find_matches(state: State, run: Int, choices: Choices) -> Matches {
+fn find_matches(state: State, run: Int, count: Size, choices: Choices) -> Matches {
+  claim result.numbers == matching_numbers(state, run, count, choices.search)
+  claim identical(
+    result.amounts,
+    result.numbers.map(number => choices.figure().amount(row_at(state, run, number).totals)),
+  )
+  claim is_sum(result.subtotal, state, run, result.numbers)
+  claim ranking.are_comparable(result.amounts)
+
+  var walk = state.files.all().under(run)
   var numbers = List<Int>(), amounts = List<Amount>(), sum = Totals {}
-  for row in state.files.all().under(run) {
-    file = row.value()
+  for number in 1..count + 1 {
+    invariant reads_files(walk, state)
+    invariant numbers == matching_numbers(state, run, number - 1, choices.search)
+    invariant identical(
+      amounts,
+      numbers.map(it => choices.figure().amount(row_at(state, run, it).totals)),
+    )
+    invariant are_sums(sum, state, run, numbers)
+
+    file = next_row(edit walk, (run, number))
+    prove file == row_at(state, run, number)
+    prove range_list(1, number + 1) == range_list(1, number) + [number]
     if not file.name.contains(choices.search) { continue }
-    numbers.push(row.key().1)
+    numbers.push(number)
     amounts.push(choices.figure().amount(file.totals))
     sum.add(file.totals)
   }
@@ -69,7 +139,49 @@ fn find_matches(state: State, run: Int, choices: Choices) -> Matches {
   Matches { numbers, amounts, subtotal: Summary { files: numbers.size, totals: sum } }
 }
 
+pub type Walk = store.Iter<FileKey, FileRow, store.OnDisk>
+
+// A walk is several times faster than looking up each key.
+pub fn next_row(edit walk: Walk, key: FileKey) -> FileRow {
+  claim identical(walk.plan.rows, old walk.plan.rows) and walk.plan.rows.get(key) == result
+
+  if walk.next() is some(row) and row.key() == key { return row.value() }
+  panic("an analyzed run has all of its files")
+}
+
 pub fn file_at(state: State, run: Int, number: Int) -> NumberedFile {
+  claim result.number == number and state.files.row((run, number)) == result.row
+
   row = state.files.get((run, number)) else panic("an analyzed run has all of its files")
   NumberedFile { number, row }
+}
+
+pub spec fn reads_files(walk: Walk, state: State) -> Bool {
+  every key: FileKey {
+    walk.plan.rows.get(key) is none or walk.plan.rows.get(key) == state.files.row(key)
+  }
+}
+
+// An analyzed run has a row for each of its files, so the blank one doesn't arise.
+pub spec fn row_at(state: State, run: Int, number: Int) -> FileRow {
+  blank = FileRow { name: "", totals: Totals {} }
+  if 0 <= number <= 1 << 56 { state.files.row((run, number)) else blank } else { blank }
+}
+
+pub spec fn matching_numbers(state: State, run: Int, count: Int, search: Str) -> [Int] {
+  range_list(1, count + 1).filter(number => row_at(state, run, number).name.contains(search))
+}
+
+pub spec fn is_sum(subtotal: Summary, state: State, run: Int, numbers: [Int]) -> Bool {
+  subtotal.files == numbers.size and are_sums(subtotal.totals, state, run, numbers)
+}
+
+spec fn are_sums(sum: Totals, state: State, run: Int, numbers: [Int]) -> Bool {
+  sum.credited == numbers.sum(number => row_at(state, run, number).totals.credited)
+    and sum.uncredited == numbers.sum(number => row_at(state, run, number).totals.uncredited)
+    and sum.windows == numbers.sum(number => row_at(state, run, number).totals.windows)
+    and sum.unused_windows
+      == numbers.sum(number => row_at(state, run, number).totals.unused_windows)
+    and sum.used == numbers.sum(number => row_at(state, run, number).totals.used)
+    and sum.wasted == numbers.sum(number => row_at(state, run, number).totals.wasted)
 }
