@@ -1,12 +1,14 @@
 // Pairs the files of several runs by name, and ranks them by how they changed.
+part proofs/comparison
+
 import error
 import server/http
 import ./choices { Choices }
-import ./figures { Amount, Figure }
+import ./figures { Amount, Figure, is_amount_of }
 import ./layout { Paging }
-import ./merge { AnalyzedRun, MergedFile }
+import ./merge { AnalyzedRun, MergedFile, are_numbered_by_name, name_of }
 import ./ranking
-import ./run_files
+import ./run_files { row_at }
 import ./state { State, Summary }
 import ./totals { Totals }
 
@@ -38,26 +40,86 @@ pub data ComparedFiles { matched: Size, subtotals: List<Summary>, files: List<Co
 // Returns none if the runs have too many files to pair, and fails with 404 if the page is past the
 // end.
 pub fn list(state: State, runs: [AnalyzedRun], choices: Choices, paging: Paging) -> ComparedFiles? {
-  if runs.sum(run => run.summary.files) > ranking.max_files { return none }
-  merged = merge.matching_files(state, runs, choices.search, choices.figure())
-  groups = group_by_name(merged)
-  changes =
-    groups.map(group => change_of(merged[group.start..group.end], runs.size, choices.figure()))
-  ComparedFiles {
-    matched: groups.size,
-    subtotals: runs.map(run => run_files.subtotal(state, run.id, run.summary, choices)),
-    files: ranking.page(changes, choices, paging).map(at => {
-      compared_file(state, runs, merged[groups[at].start..groups[at].end], changes[at])
-    }),
+  claim if runs.sum(run => run.summary.files) <= 1_000_000 and succeeds { result is not none }
+  claim if succeeds and result is some(found) {
+    found.subtotals.size == runs.size and every i, run in runs {
+      run_files.is_subtotal(found.subtotals[i], state, run.id, run.summary, choices.search)
+    }
   }
+
+  claim if succeeds and result is some(found) and are_numbered_by_name(state, runs) {
+    any names: List<Text> {
+      are_matching_names(state, runs, choices.search, names)
+        and is_page(state, runs, names, choices, paging, found)
+    }
+  }
+
+  claim if fails and are_numbered_by_name(state, runs) {
+    any names: List<Text> {
+      are_matching_names(state, runs, choices.search, names) and paging.from > max(names.size, 1)
+    }
+  }
+
+  if runs.sum(run => run.summary.files) > ranking.max_files { return none }
+  figure = choices.figure()
+  merged = merge.matching_files(state, runs, choices.search, figure)
+  groups = group_by_name(merged)
+  changes = groups.map(group => change_of(merged[group.start..group.end], runs.size, figure))
+  spec names = groups.map(group => name_of(state, runs, merged[group.start]))
+  spec is_valid = are_numbered_by_name(state, runs)
+  prove if is_valid {
+    are_matching_names(state, runs, choices.search, names) and every i, group in groups {
+      is_group(state, runs, figure, names[i], merged[group.start..group.end])
+    }
+  } by {
+    groups_are_names(state, runs, choices.search, figure, merged, groups)
+  }
+
+  prove every i, name in names {
+    if is_valid { identical(changes[i], change_in(state, runs, figure, name)) }
+  } by {
+    if is_valid {
+      group_gives_change(state, runs, figure, name, merged[groups[i].start..groups[i].end])
+    }
+  }
+
+  prove if is_valid {
+    identical(changes, names.map(name => change_in(state, runs, figure, name)))
+  }
+
+  prove every change in changes {
+    if figure is :hit_rate | :use_rate { ranking.is_rate(change) } else { change is :count(_) }
+  }
+
+  positions = ranking.page(changes, choices, paging)
+  files = positions.map(at => {
+    compared_file(state, runs, merged[groups[at].start..groups[at].end], changes[at])
+  })
+
+  prove if is_valid {
+    every i, file in files {
+      file.name == names[positions[i]]
+        and identical(file.change, changes[positions[i]])
+        and has_own_figures(state, runs, file)
+    }
+  }
+
+  subtotals = runs.map(run => run_files.subtotal(state, run.id, run.summary, choices))
+  found = ComparedFiles { matched: groups.size, subtotals, files }
+  prove if is_valid { is_page(state, runs, names, choices, paging, found) }
+  found
 }
 
 // Where the files that have one name are in the merged list.
 data Group { start: Size, end: Size }
 
 fn group_by_name(merged: [MergedFile]) -> List<Group> {
+  claim are_groups_of(merged, result)
+
   var groups = List<Group>()
   for at, file in merged {
+    invariant are_groups_of(merged[..at], groups)
+
     if file.is_new_name {
       groups.push(Group { start: at, end: at + 1 })
     } else {
@@ -70,6 +132,10 @@ fn group_by_name(merged: [MergedFile]) -> List<Group> {
 
 // An absent file counts as one with no faults or windows, so its counts are 0 and its rates "n/a".
 fn change_of(group: [MergedFile], run_count: Size, figure: Figure) -> Amount {
+  claim if every file in group { is_amount_of(figure, file.amount) } {
+    if figure is :hit_rate | :use_rate { ranking.is_rate(result) } else { result is :count(_) }
+  }
+
   absent = figure.amount(Totals {})
   first = group[0]
   last = group[group.size - 1]
@@ -85,12 +151,108 @@ fn compared_file(
   group: [MergedFile],
   change: Amount,
 ) -> ComparedFile {
+  claim identical(result.change, change)
+  claim every figure: Figure, wanted: Text {
+    if is_group(state, runs, figure, wanted, group) {
+      result.name == wanted and has_own_figures(state, runs, result)
+    }
+  }
+
   var name = "", in_runs = List<FileInRun?>.filled(runs.size, none)
-  for file in group {
+  for at, file in group {
+    invariant in_runs.size == runs.size
+    invariant at == 0 or name == name_of(state, runs, group[at - 1])
+    invariant every column, entry in in_runs {
+      match entry {
+        some(it) => it.totals == row_at(state, runs[column].id, it.number).totals
+          and any earlier in group[..at] {
+            earlier.column == column and earlier.number == it.number
+          }
+        none => every earlier in group[..at] { earlier.column != column }
+      }
+    }
+
     row = run_files.file_at(state, runs[file.column].id, file.number).row
     in_runs[file.column] = FileInRun { number: file.number, totals: row.totals }
     name = row.name
   }
 
   ComparedFile { name, in_runs, change }
+}
+
+// Whether these are the names of the matching files in any of the runs, each once and in order.
+spec fn are_matching_names(state: State, runs: [AnalyzedRun], search: Str, names: [Text]) -> Bool {
+  (every i, name in names {
+    name.contains(search)
+      and (any run in runs { number_in(state, run, name) is not none })
+      and every j in 0..i { names[j] < name }
+  })
+    and every run in runs {
+      every number in 1..=run.summary.files {
+        name = row_at(state, run.id, number).name
+        if name.contains(search) { names.has(name) }
+      }
+    }
+}
+
+// Whether `found` has the files whose places are on this page, in a list of these names.
+spec fn is_page(
+  state: State,
+  runs: [AnalyzedRun],
+  names: [Text],
+  choices: Choices,
+  paging: Paging,
+  found: ComparedFiles,
+) -> Bool {
+  changes = names.map(name => change_in(state, runs, choices.figure(), name))
+  found.matched == names.size
+    and paging.from <= max(names.size, 1)
+    and found.files.size == min(100, names.size - (paging.from - 1))
+    and every i, file in found.files {
+      has_own_figures(state, runs, file) and any at, name in names {
+        file.name == name
+          and identical(file.change, changes[at])
+          and ranking.place_of(changes, choices, at) == paging.from + i
+      }
+    }
+}
+
+spec fn has_own_figures(state: State, runs: [AnalyzedRun], file: ComparedFile) -> Bool {
+  file.in_runs.size == runs.size and every column, run in runs {
+    match file.in_runs[column] {
+      some(it) => number_in(state, run, file.name) == it.number
+        and it.totals == totals_in(state, run, file.name)
+      none => number_in(state, run, file.name) is none
+    }
+  }
+}
+
+spec fn change_in(state: State, runs: [AnalyzedRun], figure: Figure, name: Str) -> Amount {
+  oldest = runs.first() else return :rate(none)
+  newest = runs[runs.size - 1]
+  figures.change(
+    figure.amount(totals_in(state, oldest, name)),
+    figure.amount(totals_in(state, newest, name)),
+  )
+}
+
+spec fn totals_in(state: State, run: AnalyzedRun, name: Str) -> Totals {
+  number = number_in(state, run, name) else return Totals {}
+  row_at(state, run.id, number).totals
+}
+
+// The number of the run's file that has this name.
+spec fn number_in(state: State, run: AnalyzedRun, name: Str) -> Int? {
+  opaque
+
+  claim match result {
+    some(number) => 1 <= number <= run.summary.files and row_at(state, run.id, number).name == name
+    none => every number in 1..=run.summary.files { row_at(state, run.id, number).name != name }
+  }
+
+  for number in 1..run.summary.files + 1 {
+    if row_at(state, run.id, number).name == name { return number }
+  }
+
+  none
 }

@@ -18,7 +18,7 @@ pub table Figure | label: Str {
 pub type Amount = count(Int) | rate(F64?)
 
 pub fn Figure.amount(self, totals: Totals) -> Amount {
-  claim if self is :hit_rate | :use_rate { is_share(result) } else { result is :count(_) }
+  claim is_amount_of(self, result)
 
   match self {
     :hit_rate => :rate(totals.hit_rate())
@@ -34,7 +34,8 @@ pub fn Figure.amount(self, totals: Totals) -> Amount {
   }
 }
 
-pub spec fn is_share(amount: Amount) -> Bool {
+pub spec fn is_amount_of(figure: Figure, amount: Amount) -> Bool {
+  if figure is not (:hit_rate | :use_rate) { return amount is :count(_) }
   amount is :rate(none) or (amount is :rate(some(rate)) and 0.0 <= rate <= 1.0)
 }
 

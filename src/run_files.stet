@@ -30,12 +30,12 @@ pub fn list(
 
   claim if succeeds and result is some(found) {
     found.subtotal.files == numbers.size
-      and (is_sum(found.subtotal, state, run, numbers)
-        or (choices.search.is_empty() and found.subtotal == summary))
+      and is_subtotal(found.subtotal, state, run, summary, choices.search)
   }
 
   claim if succeeds and result is some(found) {
-    found.files.size == min(100, numbers.size - (paging.from - 1))
+    paging.from <= max(numbers.size, 1)
+      and found.files.size == min(100, numbers.size - (paging.from - 1))
       and every i, file in found.files {
         state.files.row((run, file.number)) == file.row and any at in 0..numbers.size {
           numbers[at] == file.number and ranking.place_of(amounts, choices, at) == paging.from + i
@@ -91,11 +91,7 @@ pub fn by_name(
 
 // Adds up the run's matching files. `summary` is the run's.
 pub fn subtotal(state: State, run: Int, summary: Summary, choices: Choices) -> Summary {
-  claim if choices.search.is_empty() {
-    result == summary
-  } else {
-    is_sum(result, state, run, matching_numbers(state, run, summary.files, choices.search))
-  }
+  claim is_subtotal(result, state, run, summary, choices.search)
 
   if choices.search.is_empty() {
     summary
@@ -170,6 +166,19 @@ pub spec fn row_at(state: State, run: Int, number: Int) -> FileRow {
 
 pub spec fn matching_numbers(state: State, run: Int, count: Int, search: Str) -> [Int] {
   range_list(1, count + 1).filter(number => row_at(state, run, number).name.contains(search))
+}
+
+// With no search, the run's own totals are the sum, since the analysis added up the same files.
+pub spec fn is_subtotal(
+  subtotal: Summary,
+  state: State,
+  run: Int,
+  summary: Summary,
+  search: Str,
+) -> Bool {
+  opaque
+  is_sum(subtotal, state, run, matching_numbers(state, run, summary.files, search))
+    or (search.is_empty() and subtotal == summary)
 }
 
 pub spec fn is_sum(subtotal: Summary, state: State, run: Int, numbers: [Int]) -> Bool {

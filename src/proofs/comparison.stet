@@ -1,0 +1,179 @@
+// Why the groups of a merged list are the runs' files, paired by name.
+part of comparison
+
+// Whether the groups cover the list, and begin at just the files with new names.
+spec fn are_groups_of(merged: [MergedFile], groups: [Group]) -> Bool {
+  merged.size == (if groups.size == 0 { 0 } else { groups[groups.size - 1].end })
+    and (every i, group in groups {
+      group.start < group.end <= merged.size
+        and (group.end == merged.size or merged[group.end].is_new_name)
+        and (every at in group.start..group.end { merged[at].is_new_name == (at == group.start) })
+        and every j in 0..i { groups[j].end <= group.start }
+    })
+    and every at in 0..merged.size {
+      any group in groups { group.start <= at < group.end }
+    }
+}
+
+// Whether the group has just the runs' files with this name, oldest first.
+spec fn is_group(
+  state: State,
+  runs: [AnalyzedRun],
+  figure: Figure,
+  name: Str,
+  group: [MergedFile],
+) -> Bool {
+  group.size > 0
+    and (every i, file in group {
+      file.column < runs.size
+        and number_in(state, runs[file.column], name) == file.number
+        and identical(file.amount, figure.amount(totals_in(state, runs[file.column], name)))
+        and every j in 0..i { group[j].column < file.column }
+    })
+    and every column, run in runs {
+      number_in(state, run, name) is none or any file in group { file.column == column }
+    }
+}
+
+spec fn is_merged(
+  state: State,
+  runs: [AnalyzedRun],
+  search: Str,
+  figure: Figure,
+  merged: [MergedFile],
+) -> Bool {
+  are_numbered_by_name(state, runs)
+    and (every file in merged { merge.is_match(state, runs, search, figure, file) })
+    and (every column, run in runs {
+      merge.has_matches(state, run, column, run.summary.files, search, merged)
+    })
+    and merge.marks_new_names(state, runs, merged)
+    and merge.is_in_order(state, runs, merged)
+}
+
+proof fn groups_are_names(
+  state: State,
+  runs: [AnalyzedRun],
+  search: Str,
+  figure: Figure,
+  merged: [MergedFile],
+  groups: [Group],
+) {
+  require is_merged(state, runs, search, figure, merged), are_groups_of(merged, groups)
+
+  spec names = groups.map(group => name_of(state, runs, merged[group.start]))
+  claim are_matching_names(state, runs, search, names)
+  claim every i, group in groups {
+    is_group(state, runs, figure, names[i], merged[group.start..group.end])
+  }
+
+  prove every group in groups { has_just_one_name(state, runs, merged, group) } by {
+    group_has_one_name(state, runs, merged, groups, group)
+  }
+
+  prove every i, group in groups {
+    is_group(state, runs, figure, names[i], merged[group.start..group.end])
+  } by {
+    group_is_whole(state, runs, search, figure, merged, group)
+  }
+
+  prove every i, name in names {
+    name.contains(search)
+      and number_in(state, runs[merged[groups[i].start].column], name) is not none
+  }
+
+  prove every i, name in names {
+    every j in 0..i { names[j] < name }
+  }
+
+  prove every at in 0..merged.size { names.has(name_of(state, runs, merged[at])) }
+}
+
+spec fn has_just_one_name(
+  state: State,
+  runs: [AnalyzedRun],
+  merged: [MergedFile],
+  group: Group,
+) -> Bool {
+  group.start < group.end <= merged.size and every at, file in merged {
+    (name_of(state, runs, file) == name_of(state, runs, merged[group.start]))
+      == (group.start <= at < group.end)
+  }
+}
+
+proof fn group_has_one_name(
+  state: State,
+  runs: [AnalyzedRun],
+  merged: [MergedFile],
+  groups: [Group],
+  group: Group,
+) {
+  require merge.marks_new_names(state, runs, merged), merge.is_in_order(state, runs, merged)
+  require are_groups_of(merged, groups), groups.has(group)
+  claim has_just_one_name(state, runs, merged, group)
+
+  name = name_of(state, runs, merged[group.start])
+  prove every at in group.start..group.end { name_of(state, runs, merged[at]) == name }
+  prove group.start == 0 or name_of(state, runs, merged[group.start - 1]) < name
+  prove every at in 0..group.start { name_of(state, runs, merged[at]) < name }
+  prove group.end == merged.size or name < name_of(state, runs, merged[group.end])
+  prove every at in group.end..merged.size { name < name_of(state, runs, merged[at]) }
+}
+
+proof fn group_is_whole(
+  state: State,
+  runs: [AnalyzedRun],
+  search: Str,
+  figure: Figure,
+  merged: [MergedFile],
+  group: Group,
+) {
+  require is_merged(state, runs, search, figure, merged),
+    has_just_one_name(state, runs, merged, group)
+  claim is_group(
+    state,
+    runs,
+    figure,
+    name_of(state, runs, merged[group.start]),
+    merged[group.start..group.end],
+  )
+
+  name = name_of(state, runs, merged[group.start])
+  files = merged[group.start..group.end]
+  prove name.contains(search)
+  prove every file in files {
+    merge.is_match(state, runs, search, figure, file) and name_of(state, runs, file) == name
+  }
+
+  prove every file in files {
+    file.column < runs.size and number_in(state, runs[file.column], name) == file.number
+  }
+
+  prove every i, file in files {
+    every j in 0..i { files[j].column < file.column }
+  }
+
+  prove every column, run in runs {
+    number_in(state, run, name) is none
+      or any file in merged { file.column == column and name_of(state, runs, file) == name }
+  }
+
+  prove every column, run in runs {
+    number_in(state, run, name) is none or any file in files { file.column == column }
+  }
+}
+
+proof fn group_gives_change(
+  state: State,
+  runs: [AnalyzedRun],
+  figure: Figure,
+  name: Str,
+  group: [MergedFile],
+) {
+  require is_group(state, runs, figure, name, group), group.size <= 1 << 48, runs.size <= 1 << 48
+  claim identical(change_of(group, runs.size, figure), change_in(state, runs, figure, name))
+
+  prove group[0].column == 0 or number_in(state, runs[0], name) is none
+  prove group[group.size - 1].column == runs.size - 1
+    or number_in(state, runs[runs.size - 1], name) is none
+}
