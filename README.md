@@ -111,6 +111,21 @@ Proved about saving (src/results.stet and src/workers.stet):
   until a batch has marked the run. That it always goes on from the latest batch, and so ends, is
   only tested.
 
+Proved about the lists of files, given each file's saved row (src/ranking.stet, src/run_files.stet and
+src/comparison.stet):
+- A page has just the matching files whose places in the order asked start at `from`, with ties by
+  name and "n/a" last. The next page starts where it ends, so paging gives each file exactly once.
+  Within the limit, only a `from` past the end is refused.
+- Each listed file has its own saved figures and number. In a comparison it has those of each run's
+  file with that exact name, and is absent only from a run that has none. It's ranked by its change
+  from the oldest run to the newest.
+- A subtotal's counts are the sums over the matching files. With no search it may be the run's own
+  totals, which the analysis added up from the same files.
+- The files' changes in any count add up to the change in those sums.
+
+What's said there of a comparison's files takes it as given that each run's files are numbered in the
+order of their names, which is how they're read and saved above.
+
 Proved for every route and job, and also checked on every change to the data (src/state.stet):
 - A run's id always means the same trace.
 - Once a run is analyzed, refused or stopped, its status and results can't change until it's deleted.
@@ -129,6 +144,11 @@ Only tested:
 - All that the pages and the JSON show, including the rates and why a line is bad. Drawn traces with
   several files and decimal times are uploaded, and their run, file, window and fault pages are
   compared with a plain reading of the spec.
+- Reading `match`, `sort`, `order` and the chosen runs from an address, with their defaults, and
+  working out a figure or a change from the counts. The JSON lists of drawn runs are paged through
+  and compared with a plain reading of the rules.
+- That the controls and links keep the other choices, and what happens past 1,000,000 files.
+- That a list over two runs of 100,000 files comes within two seconds, and doesn't hold up uploads.
 - Putting the worker's copy back together from its chunks, and downloading a trace.
 - That an accepted trace is kept and analyzed despite crashes, power failures and a full disk, with
   uploads and deletions at the same time, and at the largest size.

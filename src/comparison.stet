@@ -256,3 +256,50 @@ spec fn number_in(state: State, run: AnalyzedRun, name: Str) -> Int? {
 
   none
 }
+
+// No change in a count goes missing, or is counted twice: those in the whole list add up to the
+// change between the subtotals.
+pub proof fn changes_add_up(
+  state: State,
+  runs: [AnalyzedRun],
+  search: Str,
+  figure: Figure,
+  names: [Text],
+  oldest: Summary,
+  newest: Summary,
+) {
+  require runs.size > 0,
+    are_numbered_by_name(state, runs),
+    are_matching_names(state, runs, search, names)
+  require figure is not (:hit_rate | :use_rate)
+  require sums_matches(state, runs[0], search, oldest),
+    sums_matches(state, runs[runs.size - 1], search, newest)
+  claim names.sum(name => count_in(change_in(state, runs, figure, name)))
+    == count_in(figure.amount(newest.totals)) - count_in(figure.amount(oldest.totals))
+
+  first = runs[0]
+  last = runs[runs.size - 1]
+  names_add_up(state, runs, 0, search, figure, names, oldest)
+  names_add_up(state, runs, runs.size - 1, search, figure, names, newest)
+  prove every name in names {
+    count_in(change_in(state, runs, figure, name))
+      == exact_count(figure, totals_in(state, last, name))
+        - exact_count(figure, totals_in(state, first, name))
+  }
+
+  prove count_in(figure.amount(newest.totals)) == exact_count(figure, newest.totals)
+  prove count_in(figure.amount(oldest.totals)) == exact_count(figure, oldest.totals)
+}
+
+spec fn sums_matches(state: State, run: AnalyzedRun, search: Str, subtotal: Summary) -> Bool {
+  run_files.is_sum(
+    subtotal,
+    state,
+    run.id,
+    run_files.matching_numbers(state, run.id, run.summary.files, search),
+  )
+}
+
+spec fn count_in(amount: Amount) -> Int {
+  if amount is :count(count) { count } else { 0 }
+}

@@ -93,6 +93,12 @@ pub fn analyze_trace(files: [FileTrace]) -> TraceReport {
   claim result.totals.unused_windows
     == result.files.sum(file => file.windows.count(window => window.served.is_empty()))
 
+  // With those above, each total is the sum of the files', so it's a list's subtotal if all match.
+  claim result.totals.credited
+    == result.files.sum(file => file.windows.sum(window => window.served.size))
+  claim result.totals.wasted == result.files.sum(file => file.windows.sum(window => window.wasted))
+  claim result.totals.windows == result.files.sum(file => file.windows.size)
+
   var reports = List<FileReport>(), totals = Totals {}
   for file in files {
     report = analysis.analyze_file(file)

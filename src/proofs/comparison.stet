@@ -177,3 +177,108 @@ proof fn group_gives_change(
   prove group[group.size - 1].column == runs.size - 1
     or number_in(state, runs[runs.size - 1], name) is none
 }
+
+spec fn exact_count(figure: Figure, totals: Totals) -> Int {
+  match figure {
+    :hit_rate | :use_rate => 0
+    :faults => totals.credited + totals.uncredited
+    :credited => totals.credited
+    :uncredited => totals.uncredited
+    :prefetched => totals.used + totals.wasted
+    :used => totals.used
+    :wasted => totals.wasted
+    :windows => totals.windows
+    :unused_windows => totals.unused_windows
+  }
+}
+
+// A run's subtotal is the same whether it's added up by name or by number.
+proof fn names_add_up(
+  state: State,
+  runs: [AnalyzedRun],
+  column: Int,
+  search: Str,
+  figure: Figure,
+  names: [Text],
+  subtotal: Summary,
+) {
+  require 0 <= column < runs.size,
+    are_numbered_by_name(state, runs),
+    are_matching_names(state, runs, search, names)
+  require sums_matches(state, runs[column], search, subtotal)
+  claim names.sum(name => exact_count(figure, totals_in(state, runs[column], name)))
+    == exact_count(figure, subtotal.totals)
+
+  run = runs[column]
+  numbers = run_files.matching_numbers(state, run.id, run.summary.files, search)
+  first_files_add_up(state, runs, column, search, figure, names, run.summary.files)
+  prove every name in names {
+    count_among(state, run, figure, name, run.summary.files)
+      == exact_count(figure, totals_in(state, run, name))
+  }
+
+  figure_adds_up(state, run.id, figure, numbers, subtotal)
+}
+
+proof fn figure_adds_up(state: State, run: Int, figure: Figure, numbers: [Int], subtotal: Summary) {
+  require run_files.is_sum(subtotal, state, run, numbers)
+  claim numbers.sum(number => exact_count(figure, row_at(state, run, number).totals))
+      == exact_count(figure, subtotal.totals) by {
+    cases figure
+  }
+}
+
+// The named file's figure, if it's among the run's first `count`.
+spec fn count_among(state: State, run: AnalyzedRun, figure: Figure, name: Str, count: Int) -> Int {
+  number = number_in(state, run, name) else return 0
+  if number <= count { exact_count(figure, row_at(state, run.id, number).totals) } else { 0 }
+}
+
+proof fn first_files_add_up(
+  state: State,
+  runs: [AnalyzedRun],
+  column: Int,
+  search: Str,
+  figure: Figure,
+  names: [Text],
+  count: Int,
+) {
+  require 0 <= column < runs.size,
+    are_numbered_by_name(state, runs),
+    are_matching_names(state, runs, search, names)
+  require 0 <= count <= runs[column].summary.files
+  claim names.sum(name => count_among(state, runs[column], figure, name, count))
+    == run_files.matching_numbers(state, runs[column].id, count, search)
+      .sum(number => exact_count(figure, row_at(state, runs[column].id, number).totals))
+
+  run = runs[column]
+  if count == 0 {
+    prove every name in names { count_among(state, run, figure, name, 0) == 0 }
+  } else {
+    first_files_add_up(state, runs, column, search, figure, names, count - 1)
+    last = row_at(state, run.id, count).name
+    prove number_in(state, run, last) == count
+    prove range_list(1, count + 1) == range_list(1, count) + [count]
+    prove every name in names {
+      name == last
+        or count_among(state, run, figure, name, count)
+          == count_among(state, run, figure, name, count - 1)
+    }
+
+    prove names.has(last) == last.contains(search)
+    if names.find(last) is some(at) {
+      sum_differs_at(
+        names,
+        at,
+        name => count_among(state, run, figure, name, count),
+        name => count_among(state, run, figure, name, count - 1),
+      )
+    } else {
+      sum_same(
+        names,
+        name => count_among(state, run, figure, name, count),
+        name => count_among(state, run, figure, name, count - 1),
+      )
+    }
+  }
+}
