@@ -277,15 +277,8 @@ pub proof fn changes_add_up(
   claim names.sum(name => count_in(change_in(state, runs, figure, name)))
     == count_in(figure.amount(newest.totals)) - count_in(figure.amount(oldest.totals))
 
-  first = runs[0]
-  last = runs[runs.size - 1]
   names_add_up(state, runs, 0, search, figure, names, oldest)
   names_add_up(state, runs, runs.size - 1, search, figure, names, newest)
-  prove every name in names {
-    count_in(change_in(state, runs, figure, name))
-      == exact_count(figure, totals_in(state, last, name))
-        - exact_count(figure, totals_in(state, first, name))
-  }
 
   prove count_in(figure.amount(newest.totals)) == exact_count(figure, newest.totals)
   prove count_in(figure.amount(oldest.totals)) == exact_count(figure, oldest.totals)

@@ -46,13 +46,11 @@ fn rank(amounts: [Amount], order: Order) -> List<Size> {
   }
 
   var positions = List.filled_by(amounts.size, at => Size(at))
-  spec unranked = positions
   prove is_strict_weak_order(positions, (a, b) => outranks(amounts[a], amounts[b], order))
   positions.sort_with((a, b) => outranks(amounts[a], amounts[b], order))
-  prove is_permutation(positions, unranked)
   prove every at in positions { at < amounts.size }
-  prove positions.sorted((a, b) => outranks(amounts[a], amounts[b], order))
-  prove keeps_ties(positions, unranked, (a, b) => outranks(amounts[a], amounts[b], order))
+
+  // Each file is ranked before those that follow it, so just `i` files come before the one at `i`.
   prove every i in 0..positions.size {
     every j in 0..i { is_ranked_before(amounts, order, positions[j], positions[i]) }
   }
@@ -63,12 +61,6 @@ fn rank(amounts: [Amount], order: Order) -> List<Size> {
     count_before(amounts, order, positions, i)
   }
 
-  prove every at in positions {
-    positions.count(other => is_ranked_before(amounts, order, other, at))
-      == unranked.count(other => is_ranked_before(amounts, order, other, at))
-  }
-
-  prove unranked == range_list(0, amounts.size)
   positions
 }
 
@@ -124,10 +116,7 @@ proof fn count_before(amounts: [Amount], order: Order, ranked: [Size], place: In
 
   claim ranked.count(other => is_ranked_before(amounts, order, other, ranked[place])) == place
 
-  prove every other in ranked[..place] { is_ranked_before(amounts, order, other, ranked[place]) }
   prove every other in ranked[place..] {
     not is_ranked_before(amounts, order, other, ranked[place])
   }
-
-  prove ranked == ranked[..place] + ranked[place..]
 }

@@ -46,10 +46,6 @@ pub fn list(
   if choices.search.is_empty() and choices.sort is :by_name {
     files = by_name(state, run, summary, choices.order, paging)
     prove numbers == range_list(1, summary.files + 1)
-    prove every i, file in files {
-      numbers[file.number - 1] == file.number
-        and ranking.place_of(amounts, choices, file.number - 1) == paging.from + i
-    }
 
     return RunFiles { subtotal: summary, files }
   }
@@ -58,12 +54,6 @@ pub fn list(
   matches = find_matches(state, run, summary.files, choices)
   positions = ranking.page(matches.amounts, choices, paging)
   files = positions.map(at => file_at(state, run, matches.numbers[at]))
-  prove identical(matches.amounts, amounts)
-  prove every file in files { state.files.row((run, file.number)) == file.row }
-  prove every i, file in files {
-    numbers[positions[i]] == file.number
-      and ranking.place_of(amounts, choices, positions[i]) == paging.from + i
-  }
 
   RunFiles { subtotal: matches.subtotal, files }
 }

@@ -113,11 +113,7 @@ proof fn group_has_one_name(
   claim has_just_one_name(state, runs, merged, group)
 
   name = name_of(state, runs, merged[group.start])
-  prove every at in group.start..group.end { name_of(state, runs, merged[at]) == name }
-  prove group.start == 0 or name_of(state, runs, merged[group.start - 1]) < name
   prove every at in 0..group.start { name_of(state, runs, merged[at]) < name }
-  prove group.end == merged.size or name < name_of(state, runs, merged[group.end])
-  prove every at in group.end..merged.size { name < name_of(state, runs, merged[at]) }
 }
 
 proof fn group_is_whole(
@@ -174,8 +170,6 @@ proof fn group_gives_change(
   claim identical(change_of(group, runs.size, figure), change_in(state, runs, figure, name))
 
   prove group[0].column == 0 or number_in(state, runs[0], name) is none
-  prove group[group.size - 1].column == runs.size - 1
-    or number_in(state, runs[runs.size - 1], name) is none
 }
 
 spec fn exact_count(figure: Figure, totals: Totals) -> Int {
@@ -212,11 +206,6 @@ proof fn names_add_up(
   run = runs[column]
   numbers = run_files.matching_numbers(state, run.id, run.summary.files, search)
   first_files_add_up(state, runs, column, search, figure, names, run.summary.files)
-  prove every name in names {
-    count_among(state, run, figure, name, run.summary.files)
-      == exact_count(figure, totals_in(state, run, name))
-  }
-
   figure_adds_up(state, run.id, figure, numbers, subtotal)
 }
 
@@ -252,13 +241,10 @@ proof fn first_files_add_up(
       .sum(number => exact_count(figure, row_at(state, runs[column].id, number).totals))
 
   run = runs[column]
-  if count == 0 {
-    prove every name in names { count_among(state, run, figure, name, 0) == 0 }
-  } else {
+  if count > 0 {
     first_files_add_up(state, runs, column, search, figure, names, count - 1)
     last = row_at(state, run.id, count).name
     prove number_in(state, run, last) == count
-    prove range_list(1, count + 1) == range_list(1, count) + [count]
     prove every name in names {
       name == last
         or count_among(state, run, figure, name, count)
