@@ -1,7 +1,13 @@
 # Notes
 
 ## Open questions about the spec
-None.
+- **When folders are ignored, what if one run has several files with the same base name,** such as
+  x/log and y/log? The ticket gives a base name one row, with one file from each run. Dropping a file
+  or adding them together would break rule 7 or 8. So each keeps a row of its own, named by the base
+  name. In the order of their full names, each run's first is paired with the others' first, its
+  second with their second, and so on. That's right if the runs have the same tree in different
+  folders. But if a run lacks x/log, its y/log is set beside the others' x/log, so the page shows the
+  full names in these rows. Would you rather have such files left unpaired?
 
 ## Rules that must always hold
 1. A fault is credited to at most one window: the latest one in its file that covers its page and
@@ -16,6 +22,8 @@ None.
    asked, with the figures on its own page.
 8. A subtotal is the sum of the matching files. So the files' changes in any count add up to the
    subtotals' change, and with no search to the whole runs' change.
+9. Unless I ask to ignore folders, every list goes by the files' full names, and `pair` changes
+   nothing in its answer. A run's own pages and JSON never look at `pair`.
 
 ## Other rules
 - A page number is below 2^62, a window has 1 to 2^32 pages, a time is below 2^64 with no sign, and
@@ -41,8 +49,12 @@ None.
   order. Rates and their changes rank by their JSON values, not as pages round them.
 - In a comparison, a file that a run lacks counts as 0 there, or "n/a" for a rate. A change to or
   from "n/a" is "n/a".
-- On a page, a new search, figure or order starts again from the first file. An order that I chose is
-  kept when I choose another figure, and otherwise that figure gets its default order.
+- When folders are ignored, the search, its subtotals, the order of names and ties all go by base
+  names. Rows with the same base name go in the order of their files' full names, which is reversed
+  only when names are sorted in descending order.
+- On a page, a new search, figure or order, or a change to "Ignore folders", starts again from the
+  first file. An order that I chose is kept when I choose another figure, and otherwise that figure
+  gets its default order.
 - A search's spaces count, even at its ends. An empty `sort` or `order` means the default.
 - A run can be deleted from its page, and its id isn't used again. Its data may stay in the store's
   files for a day.
