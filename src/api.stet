@@ -92,7 +92,14 @@ data ComparisonReply {
 }
 
 data ComparedRunReply { id: Int, name: Text, subtotal: TotalsReply }
-data ComparedFileReply { name: Text, totals: List<TotalsReply?>, change: json.RawJson }
+
+// `paths` is left out unless folders are ignored.
+data ComparedFileReply {
+  name: Text,
+  paths: List<Text?>??,
+  totals: List<TotalsReply?>,
+  change: json.RawJson,
+}
 
 ComparisonReply is Json { writes_null = true }
 
@@ -100,7 +107,8 @@ ComparisonReply is Json { writes_null = true }
 fn compare(_: Anyone, request: Request, chosen: Chosen, asked: Asked, paging: Paging) -> Response {
   database.read(request, state => {
     runs = chosen.runs(state)
-    found = comparison.list(state, runs, asked.for_comparison(), paging) else fail too_many_files()
+    choices = asked.for_comparison(chosen.pair)
+    found = comparison.list(state, runs, choices, paging) else fail too_many_files()
     http.json_of(200, ComparisonReply {
       runs: List.filled_by(runs.size, i => ComparedRunReply {
         id: runs[i].id,
@@ -110,6 +118,7 @@ fn compare(_: Anyone, request: Request, chosen: Chosen, asked: Asked, paging: Pa
       matched: found.matched,
       files: found.files.map(file => ComparedFileReply {
         name: file.name,
+        paths: if choices.pair is :base { some(file.paths(state, runs)) } else { none },
         totals: file.in_runs.map(entry => entry.map(it => file_totals_reply(it.totals))),
         change: amount_reply(file.change),
       }),

@@ -50,7 +50,7 @@ fn figure_row(figure: Figure, runs: [AnalyzedRun]) -> Html {
 }
 
 fn file_list(state: State, runs: [AnalyzedRun], asked: Asked, paging: Paging) -> Html {
-  choices = asked.for_comparison()
+  choices = asked.for_comparison(none)
   found = comparison.list(state, runs, choices, paging) else return """
     <p>These runs have more than {ranking.max_files.with_commas()} files in all, which is too many to
     pair, so only their totals are compared.</p>

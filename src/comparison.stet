@@ -4,15 +4,17 @@ part proofs/comparison
 import error
 import server/http
 import ./choices { Choices }
+import ./entries { Key, is_before, key_at }
 import ./figures { Amount, Figure, is_amount_of }
 import ./layout { Paging }
-import ./merge { AnalyzedRun, MergedFile, are_numbered_by_name, name_of }
+import ./merge { AnalyzedRun, MergedFile, are_numbered_by_name, key_of }
+import ./pairing { Pair }
 import ./ranking
 import ./run_files { row_at }
 import ./state { State, Summary }
 import ./totals { Totals }
 
-pub data Chosen is http.Query { run: List<Int> = [] }
+pub data Chosen is http.Query { run: List<Int> = [], pair: Pair? = none }
 
 // Returns the chosen runs, oldest first.
 pub fn Chosen.runs(self, state: State) -> List<AnalyzedRun> {
@@ -33,6 +35,14 @@ pub data FileInRun { number: Int, totals: Totals }
 // `in_runs` has an entry for each run, which is none if the file is absent.
 pub data ComparedFile { name: Text, in_runs: List<FileInRun?>, change: Amount }
 
+// The file's full name in each run. These are read only where they're shown, since with many runs
+// they can take much more memory than the figures.
+pub fn ComparedFile.paths(self, state: State, runs: [AnalyzedRun]) -> List<Text?> {
+  List.filled_by(runs.size, column => {
+    @in_runs[column].map(it => run_files.file_at(state, runs[column].id, it.number).row.name)
+  })
+}
+
 // `matched` and each run's subtotal cover all of the matching files, and `files` has one page of
 // them.
 pub data ComparedFiles { matched: Size, subtotals: List<Summary>, files: List<ComparedFile> }
@@ -43,48 +53,48 @@ pub fn list(state: State, runs: [AnalyzedRun], choices: Choices, paging: Paging)
   claim if runs.sum(run => run.summary.files) <= 1_000_000 and succeeds { result is not none }
   claim if succeeds and result is some(found) {
     found.subtotals.size == runs.size and every i, run in runs {
-      run_files.is_subtotal(found.subtotals[i], state, run.id, run.summary, choices.search)
+      run_files.is_subtotal(found.subtotals[i], state, run.id, run.summary, choices)
     }
   }
 
   claim if succeeds and result is some(found) and are_numbered_by_name(state, runs) {
-    any names: List<Text> {
-      are_matching_names(state, runs, choices.search, names)
-        and is_page(state, runs, names, choices, paging, found)
+    any keys: List<Key> {
+      are_matching_keys(state, runs, choices, keys)
+        and is_page(state, runs, keys, choices, paging, found)
     }
   }
 
   claim if fails and are_numbered_by_name(state, runs) {
-    any names: List<Text> {
-      are_matching_names(state, runs, choices.search, names) and paging.from > max(names.size, 1)
+    any keys: List<Key> {
+      are_matching_keys(state, runs, choices, keys) and paging.from > max(keys.size, 1)
     }
   }
 
   if runs.sum(run => run.summary.files) > ranking.max_files { return none }
   figure = choices.figure()
-  merged = merge.matching_files(state, runs, choices.search, figure)
-  groups = group_by_name(merged)
+  merged = merge.matching_files(state, runs, choices)
+  groups = group_into_rows(merged)
   changes = groups.map(group => change_of(merged[group.start..group.end], runs.size, figure))
-  spec names = groups.map(group => name_of(state, runs, merged[group.start]))
+  spec keys = groups.map(group => key_of(state, runs, choices.pair, merged[group.start]))
   spec is_valid = are_numbered_by_name(state, runs)
   prove if is_valid {
-    are_matching_names(state, runs, choices.search, names) and every i, group in groups {
-      is_group(state, runs, figure, names[i], merged[group.start..group.end])
+    are_matching_keys(state, runs, choices, keys) and every i, group in groups {
+      is_group(state, runs, choices, keys[i], merged[group.start..group.end])
     }
   } by {
-    groups_are_names(state, runs, choices.search, figure, merged, groups)
+    groups_are_keys(state, runs, choices, merged, groups)
   }
 
-  prove every i, name in names {
-    if is_valid { identical(changes[i], change_in(state, runs, figure, name)) }
+  prove every i, key in keys {
+    if is_valid { identical(changes[i], change_in(state, runs, choices, key)) }
   } by {
     if is_valid {
-      group_gives_change(state, runs, figure, name, merged[groups[i].start..groups[i].end])
+      group_gives_change(state, runs, choices, key, merged[groups[i].start..groups[i].end])
     }
   }
 
   prove if is_valid {
-    identical(changes, names.map(name => change_in(state, runs, figure, name)))
+    identical(changes, keys.map(key => change_in(state, runs, choices, key)))
   }
 
   prove every change in changes {
@@ -93,34 +103,33 @@ pub fn list(state: State, runs: [AnalyzedRun], choices: Choices, paging: Paging)
 
   positions = ranking.page(changes, choices, paging)
   files = positions.map(at => {
-    compared_file(state, runs, merged[groups[at].start..groups[at].end], changes[at])
+    compared_file(state, runs, choices.pair, merged[groups[at].start..groups[at].end], changes[at])
   })
 
   prove if is_valid {
     every i, file in files {
-      file.name == names[positions[i]]
-        and identical(file.change, changes[positions[i]])
-        and has_own_figures(state, runs, file)
+      identical(file.change, changes[positions[i]])
+        and has_own_figures(state, runs, choices.pair, keys[positions[i]], file)
     }
   }
 
   subtotals = runs.map(run => run_files.subtotal(state, run.id, run.summary, choices))
   found = ComparedFiles { matched: groups.size, subtotals, files }
-  prove if is_valid { is_page(state, runs, names, choices, paging, found) }
+  prove if is_valid { is_page(state, runs, keys, choices, paging, found) }
   found
 }
 
-// Where the files that have one name are in the merged list.
+// Where the files that share a row are in the merged list.
 data Group { start: Size, end: Size }
 
-fn group_by_name(merged: [MergedFile]) -> List<Group> {
+fn group_into_rows(merged: [MergedFile]) -> List<Group> {
   claim are_groups_of(merged, result)
 
   var groups = List<Group>()
   for at, file in merged {
     invariant are_groups_of(merged[..at], groups)
 
-    if file.is_new_name {
+    if file.starts_row {
       groups.push(Group { start: at, end: at + 1 })
     } else {
       groups[groups.size - 1].end = at + 1
@@ -148,20 +157,21 @@ fn change_of(group: [MergedFile], run_count: Size, figure: Figure) -> Amount {
 fn compared_file(
   state: State,
   runs: [AnalyzedRun],
+  pair: Pair,
   group: [MergedFile],
   change: Amount,
 ) -> ComparedFile {
   claim identical(result.change, change)
-  claim every figure: Figure, wanted: Text {
-    if is_group(state, runs, figure, wanted, group) {
-      result.name == wanted and has_own_figures(state, runs, result)
+  claim every choices: Choices, key: Key {
+    if choices.pair == pair and is_group(state, runs, choices, key, group) {
+      has_own_figures(state, runs, pair, key, result)
     }
   }
 
   var name = "", in_runs = List<FileInRun?>.filled(runs.size, none)
   for at, file in group {
     invariant in_runs.size == runs.size
-    invariant at == 0 or name == name_of(state, runs, group[at - 1])
+    invariant at == 0 or name == key_of(state, runs, pair, group[at - 1]).name
     invariant every column, entry in in_runs {
       match entry {
         some(it) => it.totals == row_at(state, runs[column].id, it.number).totals
@@ -174,84 +184,96 @@ fn compared_file(
 
     row = run_files.file_at(state, runs[file.column].id, file.number).row
     in_runs[file.column] = FileInRun { number: file.number, totals: row.totals }
-    name = row.name
+    name = pair.name_of(row.name)
   }
 
   ComparedFile { name, in_runs, change }
 }
 
-// Whether these are the names of the matching files in any of the runs, each once and in order.
-spec fn are_matching_names(state: State, runs: [AnalyzedRun], search: Str, names: [Text]) -> Bool {
-  (every i, name in names {
-    name.contains(search)
-      and (any run in runs { number_in(state, run, name) is not none })
-      and every j in 0..i { names[j] < name }
+// Whether these are the keys of the matching files in any of the runs, each once and in order.
+spec fn are_matching_keys(
+  state: State,
+  runs: [AnalyzedRun],
+  choices: Choices,
+  keys: [Key],
+) -> Bool {
+  (every i, key in keys {
+    key.name.contains(choices.search)
+      and (any run in runs { number_in(state, run, choices.pair, key) is not none })
+      and every j in 0..i { is_before(keys[j], key) }
   })
     and every run in runs {
       every number in 1..=run.summary.files {
-        name = row_at(state, run.id, number).name
-        if name.contains(search) { names.has(name) }
+        key = key_at(state, run.id, choices.pair, number)
+        if key.name.contains(choices.search) { keys.has(key) }
       }
     }
 }
 
-// Whether `found` has the files whose places are on this page, in a list of these names.
+// Whether `found` has the files whose places are on this page, in a list of these keys.
 spec fn is_page(
   state: State,
   runs: [AnalyzedRun],
-  names: [Text],
+  keys: [Key],
   choices: Choices,
   paging: Paging,
   found: ComparedFiles,
 ) -> Bool {
-  changes = names.map(name => change_in(state, runs, choices.figure(), name))
-  found.matched == names.size
-    and paging.from <= max(names.size, 1)
-    and found.files.size == min(100, names.size - (paging.from - 1))
+  changes = keys.map(key => change_in(state, runs, choices, key))
+  found.matched == keys.size
+    and paging.from <= max(keys.size, 1)
+    and found.files.size == min(100, keys.size - (paging.from - 1))
     and every i, file in found.files {
-      has_own_figures(state, runs, file) and any at, name in names {
-        file.name == name
+      any at, key in keys {
+        has_own_figures(state, runs, choices.pair, key, file)
           and identical(file.change, changes[at])
           and ranking.place_of(changes, choices, at) == paging.from + i
       }
     }
 }
 
-spec fn has_own_figures(state: State, runs: [AnalyzedRun], file: ComparedFile) -> Bool {
-  file.in_runs.size == runs.size and every column, run in runs {
+spec fn has_own_figures(
+  state: State,
+  runs: [AnalyzedRun],
+  pair: Pair,
+  key: Key,
+  file: ComparedFile,
+) -> Bool {
+  file.name == key.name and file.in_runs.size == runs.size and every column, run in runs {
     match file.in_runs[column] {
-      some(it) => number_in(state, run, file.name) == it.number
-        and it.totals == totals_in(state, run, file.name)
-      none => number_in(state, run, file.name) is none
+      some(it) => number_in(state, run, pair, key) == it.number
+        and it.totals == totals_in(state, run, pair, key)
+      none => number_in(state, run, pair, key) is none
     }
   }
 }
 
-spec fn change_in(state: State, runs: [AnalyzedRun], figure: Figure, name: Str) -> Amount {
+spec fn change_in(state: State, runs: [AnalyzedRun], choices: Choices, key: Key) -> Amount {
   oldest = runs.first() else return :rate(none)
   newest = runs[runs.size - 1]
+  figure = choices.figure()
   figures.change(
-    figure.amount(totals_in(state, oldest, name)),
-    figure.amount(totals_in(state, newest, name)),
+    figure.amount(totals_in(state, oldest, choices.pair, key)),
+    figure.amount(totals_in(state, newest, choices.pair, key)),
   )
 }
 
-spec fn totals_in(state: State, run: AnalyzedRun, name: Str) -> Totals {
-  number = number_in(state, run, name) else return Totals {}
+spec fn totals_in(state: State, run: AnalyzedRun, pair: Pair, key: Key) -> Totals {
+  number = number_in(state, run, pair, key) else return Totals {}
   row_at(state, run.id, number).totals
 }
 
-// The number of the run's file that has this name.
-spec fn number_in(state: State, run: AnalyzedRun, name: Str) -> Int? {
+// The number of the run's file that has this key.
+spec fn number_in(state: State, run: AnalyzedRun, pair: Pair, key: Key) -> Int? {
   opaque
 
   claim match result {
-    some(number) => 1 <= number <= run.summary.files and row_at(state, run.id, number).name == name
-    none => every number in 1..=run.summary.files { row_at(state, run.id, number).name != name }
+    some(number) => 1 <= number <= run.summary.files and key_at(state, run.id, pair, number) == key
+    none => every number in 1..=run.summary.files { key_at(state, run.id, pair, number) != key }
   }
 
   for number in 1..run.summary.files + 1 {
-    if row_at(state, run.id, number).name == name { return number }
+    if key_at(state, run.id, pair, number) == key { return number }
   }
 
   none
@@ -262,34 +284,36 @@ spec fn number_in(state: State, run: AnalyzedRun, name: Str) -> Int? {
 pub proof fn changes_add_up(
   state: State,
   runs: [AnalyzedRun],
-  search: Str,
-  figure: Figure,
-  names: [Text],
+  choices: Choices,
+  keys: [Key],
   oldest: Summary,
   newest: Summary,
 ) {
+  spec figure = choices.figure()
+
   require runs.size > 0,
     are_numbered_by_name(state, runs),
-    are_matching_names(state, runs, search, names)
+    are_matching_keys(state, runs, choices, keys)
   require figure is not (:hit_rate | :use_rate)
-  require sums_matches(state, runs[0], search, oldest),
-    sums_matches(state, runs[runs.size - 1], search, newest)
-  claim names.sum(name => count_in(change_in(state, runs, figure, name)))
+  require sums_matches(state, runs[0], choices, oldest),
+    sums_matches(state, runs[runs.size - 1], choices, newest)
+
+  claim keys.sum(key => count_in(change_in(state, runs, choices, key)))
     == count_in(figure.amount(newest.totals)) - count_in(figure.amount(oldest.totals))
 
-  names_add_up(state, runs, 0, search, figure, names, oldest)
-  names_add_up(state, runs, runs.size - 1, search, figure, names, newest)
+  keys_add_up(state, runs, 0, choices, keys, oldest)
+  keys_add_up(state, runs, runs.size - 1, choices, keys, newest)
 
   prove count_in(figure.amount(newest.totals)) == exact_count(figure, newest.totals)
   prove count_in(figure.amount(oldest.totals)) == exact_count(figure, oldest.totals)
 }
 
-spec fn sums_matches(state: State, run: AnalyzedRun, search: Str, subtotal: Summary) -> Bool {
+spec fn sums_matches(state: State, run: AnalyzedRun, choices: Choices, subtotal: Summary) -> Bool {
   run_files.is_sum(
     subtotal,
     state,
     run.id,
-    run_files.matching_numbers(state, run.id, run.summary.files, search),
+    run_files.matching_numbers(state, run.id, run.summary.files, choices),
   )
 }
 

@@ -894,6 +894,7 @@ test "comparing files needs two analyzed runs, and choices that are known" {
     ] {
       for path in ["/api/compare", "/compare"] {
         expect anonymous().get("{path}?{query}").status() == status
+        expect anonymous().get("{path}?{query}&pair=base").status() == status
       }
     }
   })
@@ -957,6 +958,143 @@ test "each control on a comparison's page keeps the runs and the other choices" 
     expect visit.address == "/compare?match=24&sort=name&run=1&run=2&run=3&order=asc"
     expect visit.names() == "<b>24 to f249 (14)"
     expect not anonymous().get(visit.address).body.contains("<b>")
+  })
+}
+
+const in_first_folder = """
+  1 /tmp/t1/a window 0 8
+  2 /tmp/t1/a fault 0
+  1 /tmp/t1/old/c window 0 3
+  1 /tmp/t1/z/b window 0 4
+  2 /tmp/t1/z/b fault 0
+  3 /tmp/t1/z/b fault 9
+  """
+
+const in_second_folder = """
+  1 /tmp/t2/a window 0 4
+  2 /tmp/t2/a fault 0
+  1 /tmp/t2/b window 0 16
+  2 /tmp/t2/b fault 0
+  3 /tmp/t2/b fault 9
+  1 /tmp/t2/e/ window 0 2
+  1 d window 0 2
+  """
+
+fn add_seven_runs() {
+  add_two_runs()
+  for trace in [first_trace, many_files(), "oops", in_first_folder, in_second_folder] {
+    add_run("trace.txt", trace)
+  }
+}
+
+// Returns each compared file's wasted pages in each run, as in "a 7 3, c 3 absent".
+fn wasted_in_runs(path: Str) -> Text {
+  json.parse(anonymous().get(path).body)
+    .at("files")
+    .items()
+    .map(file => {
+      cells = file.at("totals").items().map(totals => {
+        if totals.json() == "null" { "absent" } else { "{totals.at("wasted").int()}" }
+      })
+
+      "{file.at("name").text()} {cells.join(" ")}"
+    })
+    .join(", ")
+}
+
+test "files in different folders are paired by base name" {
+  with_server(() => {
+    add_seven_runs()
+    path = "/api/compare?run=6&run=7&pair=base"
+    expect anonymous().get(path).int_at("matched") == 5
+    expect wasted_in_runs(path) == "b 3 14, /tmp/t2/e/ absent 2, d absent 2, c 3 absent, a 7 3"
+    expect listed(path, "change") == "b 11, /tmp/t2/e/ 2, d 2, c -3, a -4"
+    expect listed("{path}&sort=name", "paths")
+      == `/tmp/t2/e/ [null,"/tmp/t2/e/"], a ["/tmp/t1/a","/tmp/t2/a"], `
+        + `b ["/tmp/t1/z/b","/tmp/t2/b"], c ["/tmp/t1/old/c",null], d [null,"d"]`
+
+    three_runs = "/api/compare?run=7&run=1&run=6&pair=base&match=a"
+    expect wasted_in_runs(three_runs) == "a 6 7 3" and listed(three_runs, "change") == "a -3"
+    expect listed(three_runs, "paths") == `a ["/db/a","/tmp/t1/a","/tmp/t2/a"]`
+  })
+}
+
+test "a search by base name doesn't see the folders, and nor do its subtotals" {
+  with_server(() => {
+    add_seven_runs()
+    path = "/api/compare?run=6&run=7&pair=base"
+    expect wasted_in_runs("{path}&match=b") == "b 3 14"
+    found = anonymous().get("{path}&match=b")
+    expect found.int_at("runs.0.subtotal.wasted") == 3
+    expect found.int_at("runs.1.subtotal.wasted") == 14
+
+    in_folder = anonymous().get("{path}&match=t1")
+    expect in_folder.int_at("matched") == 0 and in_folder.json_at("files") == "[]"
+    for run in 0..2 { expect in_folder.json_at("runs.{run}.subtotal") == no_totals }
+  })
+}
+
+test "folders count unless I ask a comparison to ignore them" {
+  with_server(() => {
+    add_seven_runs()
+    path = "/api/compare?run=6&run=7"
+    found = anonymous().get(path)
+    expect found.int_at("matched") == 7 and not found.body.contains("paths")
+    expect wasted_in_runs(path).starts_with("/tmp/t2/b absent 14, ")
+    expect found.int_at("files.0.change") == 14
+    for comparison in [path, "/compare?run=6&run=7", "/compare?run=4&run=7"] {
+      for pair in ["path", ""] {
+        expect anonymous().get("{comparison}&pair={pair}").body == anonymous().get(comparison).body
+      }
+
+      for pair in ["folder", "BASE"] {
+        expect anonymous().get("{comparison}&pair={pair}").status() == 400
+      }
+    }
+
+    for own in ["/runs/6?match=t1", "/api/runs/6/files?match=t1", "/runs/4?sort=wasted"] {
+      for pair in ["base", "folder"] {
+        expect anonymous().get("{own}&pair={pair}").body == anonymous().get(own).body
+      }
+    }
+  })
+}
+
+fn add_runs_with_repeated_base_names() {
+  add_run("old", "1 /1/y/log window 0 2\n1 /1/x/log window 0 1\n1 /1/x/m window 0 4")
+  add_run(
+    "new",
+    """
+      1 /2/x/log window 0 11
+      1 /2/x/Log window 0 8
+      1 /2/x/m window 0 4
+      1 /2/y/log window 0 12
+      1 log window 0 40
+      """,
+  )
+}
+
+test "a run's files with the same base name each keep a row, and are paired in order" {
+  with_server(() => {
+    add_runs_with_repeated_base_names()
+    path = "/api/compare?run=1&run=2&pair=base"
+    expect wasted_in_runs(path) == "log absent 40, log 1 11, log 2 12, Log absent 8, m 4 4"
+    expect listed("{path}&sort=name&order=desc&match=log", "paths")
+      == `log [null,"log"], log ["/1/y/log","/2/y/log"], log ["/1/x/log","/2/x/log"]`
+    found = anonymous().get("{path}&match=log")
+    expect found.int_at("matched") == 3
+    expect found.int_at("runs.0.subtotal.wasted") == 3
+    expect found.int_at("runs.1.subtotal.wasted") == 63
+  })
+}
+
+test "long base names are paired and ordered by all of their text" {
+  with_server(() => {
+    long = "n".repeat(each(63, 64, 4_000))
+    add_run("old", "1 /a/{long}2 window 0 1\n1 /b/{long}1 window 0 2\n1 /c/{long} window 0 3")
+    add_run("new", "1 /d/{long}1 window 0 4\n1 /e/{long}1 window 0 5\n1 /f/o window 0 6")
+    expect wasted_in_runs("/api/compare?run=1&run=2&pair=base&sort=name")
+      == "{long} 3 absent, {long}1 2 4, {long}1 absent 5, {long}2 1 absent, o absent 6"
   })
 }
 

@@ -22,7 +22,8 @@ pub fn list(
   choices: Choices,
   paging: Paging,
 ) -> RunFiles? {
-  spec numbers = matching_numbers(state, run, summary.files, choices.search)
+  proved require choices.pair is :path
+  spec numbers = matching_numbers(state, run, summary.files, choices)
   spec amounts = numbers.map(number => choices.figure().amount(row_at(state, run, number).totals))
   claim if summary.files <= 1_000_000 and paging.from <= max(numbers.size, 1) {
     succeeds and result is not none
@@ -30,7 +31,7 @@ pub fn list(
 
   claim if succeeds and result is some(found) {
     found.subtotal.files == numbers.size
-      and is_subtotal(found.subtotal, state, run, summary, choices.search)
+      and is_subtotal(found.subtotal, state, run, summary, choices)
   }
 
   claim if succeeds and result is some(found) {
@@ -81,7 +82,7 @@ pub fn by_name(
 
 // Adds up the run's matching files. `summary` is the run's.
 pub fn subtotal(state: State, run: Int, summary: Summary, choices: Choices) -> Summary {
-  claim is_subtotal(result, state, run, summary, choices.search)
+  claim is_subtotal(result, state, run, summary, choices)
 
   if choices.search.is_empty() {
     summary
@@ -94,7 +95,7 @@ pub fn subtotal(state: State, run: Int, summary: Summary, choices: Choices) -> S
 data Matches { numbers: List<Int>, amounts: List<Amount>, subtotal: Summary }
 
 fn find_matches(state: State, run: Int, count: Size, choices: Choices) -> Matches {
-  claim result.numbers == matching_numbers(state, run, count, choices.search)
+  claim result.numbers == matching_numbers(state, run, count, choices)
   claim identical(
     result.amounts,
     result.numbers.map(number => choices.figure().amount(row_at(state, run, number).totals)),
@@ -106,7 +107,7 @@ fn find_matches(state: State, run: Int, count: Size, choices: Choices) -> Matche
   var numbers = List<Int>(), amounts = List<Amount>(), sum = Totals {}
   for number in 1..count + 1 {
     invariant reads_files(walk, state)
-    invariant numbers == matching_numbers(state, run, number - 1, choices.search)
+    invariant numbers == matching_numbers(state, run, number - 1, choices)
     invariant identical(
       amounts,
       numbers.map(it => choices.figure().amount(row_at(state, run, it).totals)),
@@ -116,7 +117,7 @@ fn find_matches(state: State, run: Int, count: Size, choices: Choices) -> Matche
     file = next_row(edit walk, (run, number))
     prove file == row_at(state, run, number)
     prove range_list(1, number + 1) == range_list(1, number) + [number]
-    if not file.name.contains(choices.search) { continue }
+    if not choices.matches(file.name) { continue }
     numbers.push(number)
     amounts.push(choices.figure().amount(file.totals))
     sum.add(file.totals)
@@ -154,8 +155,8 @@ pub spec fn row_at(state: State, run: Int, number: Int) -> FileRow {
   if 0 <= number <= 1 << 56 { state.files.row((run, number)) else blank } else { blank }
 }
 
-pub spec fn matching_numbers(state: State, run: Int, count: Int, search: Str) -> [Int] {
-  range_list(1, count + 1).filter(number => row_at(state, run, number).name.contains(search))
+pub spec fn matching_numbers(state: State, run: Int, count: Int, choices: Choices) -> [Int] {
+  range_list(1, count + 1).filter(number => choices.matches(row_at(state, run, number).name))
 }
 
 // With no search, the run's own totals are the sum, since the analysis added up the same files.
@@ -164,11 +165,11 @@ pub spec fn is_subtotal(
   state: State,
   run: Int,
   summary: Summary,
-  search: Str,
+  choices: Choices,
 ) -> Bool {
   opaque
-  is_sum(subtotal, state, run, matching_numbers(state, run, summary.files, search))
-    or (search.is_empty() and subtotal == summary)
+  is_sum(subtotal, state, run, matching_numbers(state, run, summary.files, choices))
+    or (choices.search.is_empty() and subtotal == summary)
 }
 
 pub spec fn is_sum(subtotal: Summary, state: State, run: Int, numbers: [Int]) -> Bool {
