@@ -22,14 +22,20 @@ pub fn Visit.click(edit self, text: Str) {
 }
 
 // Sends the controls' form, with these values typed or chosen, and the rest as the page has them.
+// A checkbox is checked by giving its value, and cleared by giving "".
 pub fn Visit.submit(edit self, changes: [(Str, Str)] = []) {
   form = (@body().cut_text(`<form class="controls">`).1 else panic("no form")).cut_text("</form>").0
   var fields = List<(Text, Text)>(), select = "", options = List<Text>()
+  var checkboxes = Map<Text, Text>()
   for token in html.tokens(form) {
     :start(tag) = token else continue
     name = tag.get("name") else ""
     value = tag.get("value") else ""
     match tag.name {
+      "input" if tag.get("type") == "checkbox" => {
+        fields.push((name, if tag.get("checked") is none { "" } else { value }))
+        checkboxes[name] = value
+      }
       "input" => fields.push((name, value))
       "select" => select = name
       "option" => {
@@ -42,12 +48,24 @@ pub fn Visit.submit(edit self, changes: [(Str, Str)] = []) {
 
   for (name, value) in changes {
     expect name != select or options.has(value)
+    expect not checkboxes.has(name) or value.is_empty() or checkboxes.get(name) == value
     fields[fields.find_where(field => field.0 == name) else panic("no such field")].1 = value
   }
 
+  fields.retain(field => not (checkboxes.has(field.0) and field.1.is_empty()))
   @go_to_query(
     fields.map(field => "{field.0}={field.1.percent_encode().replace("%20", "+")}").join("&")
   )
+}
+
+// Whether the checkbox that's just before this label is checked.
+pub fn Visit.is_checked(self, label: Str) -> Bool {
+  tokens = html.tokens(@body())
+  at = tokens.find_where(token => token is :text(found) and found.trim() == label)
+    else panic("no such label")
+  :start(input) = tokens[at - 1] else panic("it has no input")
+  expect input.get("type") == "checkbox"
+  input.get("checked") is not none
 }
 
 // The first and last names in the page's list of files, and how many it has.

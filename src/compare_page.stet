@@ -2,7 +2,7 @@
 import markup
 import server/http { Anyone, Request, Response }
 import server/verbs { Verbs }
-import ./choices { Asked }
+import ./choices { Asked, Choices }
 import ./comparison { Chosen, ComparedFile }
 import ./controls
 import ./figures { Amount, Figure }
@@ -21,7 +21,7 @@ fn compare(_: Anyone, request: Request, chosen: Chosen, asked: Asked, paging: Pa
       <table><tr><th></th>{headings(runs)}</tr>{rows}</table>
       <p class="note">Each change is from the first run, which is the oldest.</p>
       <h2>Files</h2>
-      {file_list(state, runs, asked, paging)}
+      {file_list(state, runs, asked, asked.for_comparison(chosen.pair), paging)}
       """)
   })
 }
@@ -49,8 +49,13 @@ fn figure_row(figure: Figure, runs: [AnalyzedRun]) -> Html {
   "<tr><th class='text'>{figure.label}</th>{cells}</tr>\n"
 }
 
-fn file_list(state: State, runs: [AnalyzedRun], asked: Asked, paging: Paging) -> Html {
-  choices = asked.for_comparison(none)
+fn file_list(
+  state: State,
+  runs: [AnalyzedRun],
+  asked: Asked,
+  choices: Choices,
+  paging: Paging,
+) -> Html {
   found = comparison.list(state, runs, choices, paging) else return """
     <p>These runs have more than {ranking.max_files.with_commas()} files in all, which is too many to
     pair, so only their totals are compared.</p>
@@ -64,7 +69,16 @@ fn file_list(state: State, runs: [AnalyzedRun], asked: Asked, paging: Paging) ->
   ending = if found.matched == 0 {
     controls.no_matches
   } else {
-    paging.links(found.matched, controls.parameters(asked, ids))
+    paging.links(found.matched, controls.parameters(asked, ids, choices.pair))
+  }
+
+  repeats_note: Html = if found.files.any(file => file.is_name_repeated) {
+    """
+      <p class="note">Where a run has several files with the same base name, each has its own row.
+      They're paired in the order of their full names, which are shown so that you can check.</p>
+      """
+  } else {
+    ""
   }
 
   """
@@ -73,9 +87,9 @@ fn file_list(state: State, runs: [AnalyzedRun], asked: Asked, paging: Paging) ->
     <caption>{figure.label} in each run, and the change from the oldest to the newest</caption>
     <tr><th class="text">File</th>{headings(runs)}<th>Change</th></tr>
     {subtotal_row(found.matched, found.subtotals, figure)}
-    {found.files.map(file => file_row(file, ids, figure))}
+    {found.files.map(file => file_row(state, runs, file, figure))}
     </table>
-    {ending}
+    {repeats_note}{ending}
     """
 }
 
@@ -88,12 +102,18 @@ fn subtotal_row(matched: Size, subtotals: [Summary], figure: Figure) -> Html {
     """
 }
 
-fn file_row(file: ComparedFile, ids: [Int], figure: Figure) -> Html {
+fn file_row(state: State, runs: [AnalyzedRun], file: ComparedFile, figure: Figure) -> Html {
+  shown_paths = if file.is_name_repeated { file.paths(state, runs) } else { List<Text?>() }
   var cells = List<Html>()
-  for i, id in ids {
+  for i, run in runs {
+    note: Html = if shown_paths.get(i) is some(some(path)) {
+      "<div class='note path'>{path}</div>"
+    } else {
+      ""
+    }
+
     cells.push(match file.in_runs[i] {
-      some(it) =>
-        "<td><a href='/runs/{id}/files/{it.number}'>{figure.amount(it.totals).shown()}</a></td>"
+      some(it) => "<td><a href='/runs/{run.id}/files/{it.number}'>{figure.amount(it.totals).shown()}</a>{note}</td>"
       none => "<td class='note'>absent</td>"
     })
   }

@@ -32,8 +32,14 @@ pub fn Chosen.runs(self, state: State) -> List<AnalyzedRun> {
 
 pub data FileInRun { number: Int, totals: Totals }
 
-// `in_runs` has an entry for each run, which is none if the file is absent.
-pub data ComparedFile { name: Text, in_runs: List<FileInRun?>, change: Amount }
+// `in_runs` has an entry for each run, which is none if the file is absent. `is_name_repeated`
+// is true if another row has this name, because one run has it in several folders.
+pub data ComparedFile {
+  name: Text,
+  is_name_repeated: Bool,
+  in_runs: List<FileInRun?>,
+  change: Amount,
+}
 
 // The file's full name in each run. These are read only where they're shown, since with many runs
 // they can take much more memory than the figures.
@@ -103,7 +109,15 @@ pub fn list(state: State, runs: [AnalyzedRun], choices: Choices, paging: Paging)
 
   positions = ranking.page(changes, choices, paging)
   files = positions.map(at => {
-    compared_file(state, runs, choices.pair, merged[groups[at].start..groups[at].end], changes[at])
+    group = groups[at]
+    compared_file(
+      state,
+      runs,
+      choices.pair,
+      merged[group.start..group.end],
+      changes[at],
+      is_name_repeated(merged, group),
+    )
   })
 
   prove if is_valid {
@@ -139,6 +153,11 @@ fn group_into_rows(merged: [MergedFile]) -> List<Group> {
   groups
 }
 
+// The rows that share a name are side by side, and their turns count up from 0.
+fn is_name_repeated(merged: [MergedFile], group: Group) -> Bool {
+  merged[group.start].turn > 0 or (group.end < merged.size and merged[group.end].turn > 0)
+}
+
 // An absent file counts as one with no faults or windows, so its counts are 0 and its rates "n/a".
 fn change_of(group: [MergedFile], run_count: Size, figure: Figure) -> Amount {
   claim if every file in group { is_amount_of(figure, file.amount) } {
@@ -160,6 +179,7 @@ fn compared_file(
   pair: Pair,
   group: [MergedFile],
   change: Amount,
+  is_repeated: Bool,
 ) -> ComparedFile {
   claim identical(result.change, change)
   claim every choices: Choices, key: Key {
@@ -187,7 +207,7 @@ fn compared_file(
     name = pair.name_of(row.name)
   }
 
-  ComparedFile { name, in_runs, change }
+  ComparedFile { name, is_name_repeated: is_repeated, in_runs, change }
 }
 
 // Whether these are the keys of the matching files in any of the runs, each once and in order.

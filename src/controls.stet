@@ -2,6 +2,7 @@
 import markup
 import ./choices { Asked, Choices, Order, Sort }
 import ./figures { Figure }
+import ./pairing { Pair }
 
 // `runs` are the ids of a comparison's runs. The form only keeps an order that was asked for, so
 // that a new sort otherwise gets its default.
@@ -12,18 +13,25 @@ pub fn form(asked: Asked, choices: Choices, runs: [Int] = []) -> Html {
     none => ""
   }
 
+  ignore_folders: Html = if runs.is_empty() {
+    ""
+  } else {
+    is_checked = choices.pair is :base
+    "<label><input type='checkbox' name='pair' value='base' checked={is_checked}> Ignore folders</label>"
+  }
+
   figure_options = Figure.all.map(figure => option(:by_figure(figure), figure.label, choices))
   (direction, opposite) = match choices.order {
     :asc => ("Ascending", Order.desc)
     :desc => ("Descending", Order.asc)
   }
 
-  reversed = "?{parameters(Asked { ..asked, order: opposite }, runs).join("&")}"
+  reversed = "?{parameters(Asked { ..asked, order: opposite }, runs, choices.pair).join("&")}"
   """
     <form class="controls">
     <label>Name contains <input type="search" name="match" value="{choices.search}"></label>
     <label>Sort by <select name="sort">{option(:by_name, "Name", choices)}{figure_options}</select></label>
-    {kept_runs}{kept_order}<button>Show</button>
+    {ignore_folders}{kept_runs}{kept_order}<button>Show</button>
     <span>{direction}. <a href='{reversed}'>Reverse the order</a></span>
     </form>
     """
@@ -34,11 +42,12 @@ fn option(sort: Sort, label: Str, choices: Choices) -> Html {
 }
 
 // What a link needs in its query to keep these choices, as in ["match=a%20b", "sort=used"].
-pub fn parameters(asked: Asked, runs: [Int] = []) -> List<Text> {
+pub fn parameters(asked: Asked, runs: [Int] = [], pair: Pair = :path) -> List<Text> {
   var kept = runs.map(id => "run={id}")
   if not asked.search.is_empty() { kept.push("match={asked.search.percent_encode()}") }
   if asked.sort is some(sort) { kept.push("sort={sort}") }
   if asked.order is some(order) { kept.push("order={order.name}") }
+  if pair is :base { kept.push("pair=base") }
   kept
 }
 

@@ -1098,6 +1098,71 @@ test "long base names are paired and ordered by all of their text" {
   })
 }
 
+test "a page that ignores folders links each figure to its own file" {
+  with_server(() => {
+    add_seven_runs()
+    path = "/compare?run=6&run=7&pair=base"
+    expect text_of(path).ends_with(
+      "Subtotal of 5 matching 13 21 +8 b 3 14 +11 /tmp/t2/e/ absent 2 +2 d absent 2 +2 "
+        + "c 3 absent −3 a 7 3 −4"
+    )
+
+    expect link_on(path, "3") == "/runs/6/files/3" and link_on(path, "14") == "/runs/7/files/2"
+    expect not text_of("/runs/6?pair=base").contains("Ignore folders")
+  })
+}
+
+test "the box that ignores folders keeps the other choices, and they keep it" {
+  with_server(() => {
+    add_seven_runs()
+    add_run("moved", many_files().replace(" f", " /mnt/f"))
+    var visit = Visit { address: "/compare?run=4&run=8&sort=name" }
+    expect text_of(visit.address).contains("Subtotal of 500 matching")
+    expect not visit.is_checked("Ignore folders")
+    visit.submit([("pair", "base")])
+    expect text_of(visit.address).contains("Subtotal of 250 matching")
+    expect visit.names() == "f001 to f100 (100)"
+
+    // with the subtotal
+    expect anonymous().get(visit.address).body.count("<td>+0</td></tr>") == 101
+    for (link, names) in [
+      ("Next", "f101 to f200 (100)"),
+      ("Reverse the order", "f250 to f151 (100)"),
+      ("Next", "f150 to f051 (100)"),
+      ("Previous", "f250 to f151 (100)"),
+    ] {
+      visit.click(link)
+      expect visit.names() == names and visit.is_checked("Ignore folders")
+    }
+
+    visit.submit([("match", "1"), ("sort", "used")])
+    expect visit.address == "/compare?match=1&sort=used&pair=base&run=4&run=8&order=desc"
+    visit.click("Next")
+    visit.submit([("pair", "")])
+    expect visit.address == "/compare?match=1&sort=used&run=4&run=8&order=desc"
+    visit.click("Next")
+    visit.submit([("pair", "base")])
+    expect visit.address == "/compare?match=1&sort=used&pair=base&run=4&run=8&order=desc"
+  })
+}
+
+test "rows that share a base name show their files' full names" {
+  with_server(() => {
+    add_runs_with_repeated_base_names()
+    path = "/compare?run=1&run=2&pair=base"
+    expect text_of("{path}&sort=name").contains(
+      "Log absent 8 +8 log 1 /1/x/log 11 /2/x/log +10 log 2 /1/y/log 12 /2/y/log +10 "
+        + "log absent 40 log +40 m 4 4 +0 Where a run has several files with the same base name"
+    )
+
+    expect link_on(path, "2") == "/runs/1/files/3" and link_on(path, "12") == "/runs/2/files/4"
+    expect text_of("{path}&match=m").ends_with("m 4 4 +0")
+
+    add_run("markup", "1 <b>/log fault 0")
+    expect not anonymous().get("{path}&run=3").body.contains("<b>")
+  })
+}
+
 fn expect_figures(totals: json.Node, files: [DrawnFile]) {
   for figure in figure_names + ["files"] {
     expect totals.at(figure).opt_float() == list_model.value_of(files, figure)

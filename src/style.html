@@ -3,7 +3,7 @@
   body { font: 15px/1.5 system-ui, sans-serif; max-width: 76rem; margin: auto; padding: 1rem; }
   h1 { font-size: 1.5rem; }
   h2 { font-size: 1.15rem; margin-top: 2rem; }
-  h1, nav, .text { overflow-wrap: anywhere; }
+  h1, nav, .text, .path { overflow-wrap: anywhere; }
   table { border-collapse: collapse; width: 100%; font-variant-numeric: tabular-nums; }
   th, td { padding: .3rem .6rem; border-bottom: 1px solid var(--rule); text-align: right; }
   td { vertical-align: top; }
