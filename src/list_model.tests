@@ -70,13 +70,54 @@ pub fn value_of(files: [DrawnFile], figure: Str) -> F64? {
   }
 }
 
-pub data Row { name: Text, value: F64? }
+// `paths` is empty unless folders are ignored.
+pub data Row { name: Text, value: F64?, paths: List<Text?> = [] }
 
 // The whole list. A row's value is its figure if there's one run, and otherwise its change.
 pub fn plain_list(runs: [DrawnRun], search: Str, sort: Str, is_descending: Bool) -> List<Row> {
   figure = if sort == "name" { "wasted" } else { sort }
   names = Set.of(runs.flat_map(run => run.matching(search).map(file => copy file.name))).keys()
   rows = names.sorted().map(name => Row { name, value: value_in(runs, name, figure) })
+  in_order(rows, sort, is_descending)
+}
+
+pub fn base_name(path: Str) -> Text {
+  if path.ends_with("/") { path } else { path.split('/').list().last() else path }
+}
+
+pub fn DrawnRun.matching_by_base(self, search: Str) -> List<DrawnFile> {
+  @files.filter(file => base_name(file.name).contains(search))
+}
+
+// The whole comparison, ignoring folders. A base name has as many rows as any run has files with
+// it.
+pub fn plain_list_by_base(
+  runs: [DrawnRun],
+  search: Str,
+  sort: Str,
+  is_descending: Bool,
+) -> List<Row> {
+  figure = if sort == "name" { "wasted" } else { sort }
+  paths = runs.map(run => run.matching_by_base(search).map(file => copy file.name).sorted())
+  by_base = paths.map(in_run => in_run.group_by(path => base_name(path)))
+  var rows = List<Row>()
+  for name in Set.of(by_base.flat_map(in_run => in_run.keys())).keys().sorted() {
+    namesakes = by_base.map(in_run => copy (in_run.get(name) else List<Text>()))
+    for i in 0..(namesakes.map(in_run => in_run.size).max() else 0) {
+      paired = namesakes.map<Text?>(in_run => in_run.get(i))
+      values =
+        List.filled_by(runs.size, run => value_of(runs[run].named(paired[run] else ""), figure))
+      rows.push(Row { name, value: change_in(values), paths: paired })
+    }
+  }
+
+  in_order(rows, sort, is_descending)
+}
+
+fn change_in(values: [F64?]) -> F64? { (try values[values.size - 1]) - (try values[0]) }
+
+// `rows` are in the order of their names.
+fn in_order(rows: List<Row>, sort: Str, is_descending: Bool) -> List<Row> {
   if sort == "name" {
     return if is_descending { rows.reversed() } else { rows }
   }

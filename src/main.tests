@@ -1251,6 +1251,63 @@ test "paging through any list gives what a plain reading of the rules does" (
   })
 }
 
+fn expect_comparison_by_base(path: Str, runs: [DrawnRun], search: Str, rows: [list_model.Row]) {
+  var found = List<list_model.Row>()
+  for page in pages_of(path) {
+    expect page.at("matched").int() == rows.size
+    for i, run in runs {
+      expect_figures(page.at("runs").item(i).at("subtotal"), run.matching_by_base(search))
+    }
+
+    for file in page.at("files").items() {
+      paths = file.at("paths").decode<List<Text?>>()
+      for i, run in runs {
+        totals = file.at("totals").item(i)
+        match paths[i] {
+          some(full_name) => expect_figures(totals, run.named(full_name))
+          none => expect totals.json() == "null"
+        }
+      }
+
+      found.push(list_model.Row {
+        name: file.at("name").text(),
+        value: file.at("change").opt_float(),
+        paths,
+      })
+    }
+  }
+
+  expect found == rows
+
+  // However the files are paired, none may be lost or listed twice.
+  for i, run in runs {
+    expect found.filter_map(row => copy row.paths[i]).sorted()
+      == run.matching_by_base(search).map(file => copy file.name).sorted()
+  }
+}
+
+test "paging through a comparison by base name gives what a plain reading of the rules does" (
+  seed: u64,
+  count: RunCount,
+) {
+  set_time_limit(120s)
+  with_server(() => {
+    var rng = random.new(seed)
+    runs = List.filled_by(count, _ => list_model.draw_run(edit rng))
+    for run in runs { add_run("drawn", run.trace()) }
+
+    chosen = List.filled_by(count, i => "run={count - i}").join("&")
+    for _ in 0..2 {
+      search = ["", "", "a", "é/", "b"][rng.below(5)]
+      sort = (figure_names + ["name", "name"])[rng.below(12)]
+      order = ["asc", "desc"][rng.below(2)]
+      query = "pair=base&match={search.percent_encode()}&sort={sort}&order={order}"
+      rows = list_model.plain_list_by_base(runs, search, sort, order == "desc")
+      expect_comparison_by_base("/api/compare?{chosen}&{query}", runs, search, rows)
+    }
+  })
+}
+
 // Whether the changes over all of the pages add up to the change between these two totals.
 fn changes_add_up(pages: [json.Doc], figure: Str, oldest: json.Node, newest: json.Node) -> Bool {
   pages.sum(page => page.at("files").items().map(file => file.at("change").int()).sum())
@@ -1264,20 +1321,26 @@ test "no change in a count goes missing from a comparison" (seed: u64) {
     for _ in 0..3 { add_run("drawn", list_model.draw_run(edit rng).trace()) }
     counts = figure_names.filter(name => not name.ends_with("_rate"))
     figure = counts[rng.below(counts.size)]
-    path = "/api/compare?run=1&run=2&run=3&sort={figure}"
     (oldest, newest) = (json.parse(finished(1).body), json.parse(finished(3).body))
-    expect changes_add_up(pages_of(path), figure, oldest.at("totals"), newest.at("totals"))
+    for pair in ["", "&pair=base"] {
+      path = "/api/compare?run=1&run=2&run=3&sort={figure}{pair}"
+      expect changes_add_up(pages_of(path), figure, oldest.at("totals"), newest.at("totals"))
 
-    pages = pages_of("{path}&match=B")
-    runs = pages[0].at("runs")
-    expect changes_add_up(pages, figure, runs.item(0).at("subtotal"), runs.item(2).at("subtotal"))
+      pages = pages_of("{path}&match=B")
+      runs = pages[0].at("runs")
+      expect changes_add_up(pages, figure, runs.item(0).at("subtotal"), runs.item(2).at("subtotal"))
+    }
   })
 }
 
 test "a list that's read while its run is deleted is whole, or not found" {
   with_server(() => {
     add_two_runs()
-    path = each("/api/compare?run=1&run=2", "/api/runs/2/files?sort=wasted")
+    path = each(
+      "/api/compare?run=1&run=2",
+      "/api/compare?run=1&run=2&pair=base",
+      "/api/runs/2/files?sort=wasted",
+    )
     whole = anonymous().get(path).body
     simulate(only: [], () => {
       (reply, _, _) =

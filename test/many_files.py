@@ -54,6 +54,15 @@ def names(listing):
     return [file["name"] for file in listing["files"]]
 
 
+def expect_uploads_beside(path):
+    """Uploads get through while requests for this page keep every core busy."""
+    with ThreadPoolExecutor(8) as pool:
+        pages = [pool.submit(call, path) for _ in range(48)]
+        while not all(page.done() for page in pages):
+            within_two_seconds("/api/runs?name=small", b"1 a fault 0")
+        assert len({page.result() for page in pages}) == 1
+
+
 def check_two_large_runs():
     old = {f"/var/lib/database/table_{i}.ibd": 1 + i * 7 % 5_000 for i in range(100_000)}
     new = {f"/var/lib/database/table_{i}.ibd": 1 + i * 11 % 5_000 for i in range(20_000, 120_000)}
@@ -66,25 +75,39 @@ def check_two_large_runs():
     for path in [f"/runs/{a}?", f"/api/runs/{a}/files?", f"/compare?run={a}&run={b}&"]:
         assert "table_" in within_two_seconds(f"{path}match=table&sort=use_rate&from=99901")
 
-    # Uploads get through while these keep every core busy.
-    with ThreadPoolExecutor(8) as pool:
-        pages = [pool.submit(call, f"/compare?run={a}&run={b}&match=table") for _ in range(48)]
-        while not all(page.done() for page in pages):
-            within_two_seconds("/api/runs?name=small", b"1 a fault 0")
-        assert len({page.result() for page in pages}) == 1
+    expect_uploads_beside(f"/compare?run={a}&run={b}&match=table")
+
+
+def check_two_large_runs_in_different_folders():
+    """The files are far from the order of their base names, and 1,000 of those come twice."""
+    pages = {(i % 997, f"table_{i % 99_000}.ibd"): 1 + i * 7 % 5_000 for i in range(100_000)}
+    a = add_run({f"/tmp/bench.Xk3/{folder}/{base}": n for (folder, base), n in pages.items()})
+    b = add_run({f"/tmp/bench.9qA/{folder}/{base}": 2 * n for (folder, base), n in pages.items()})
+    ranked = sorted(pages, key=lambda it: (-pages[it], it[1], f"{it[0]}/"))
+    for first in [1, 99_901]:
+        query = f"run={a}&run={b}&pair=base&from={first}"
+        found = json.loads(within_two_seconds(f"/api/compare?{query}"))
+        assert found["matched"] == 100_000 and [file["paths"] for file in found["files"]] == [
+            [f"/tmp/bench.Xk3/{folder}/{base}", f"/tmp/bench.9qA/{folder}/{base}"]
+            for folder, base in ranked[first - 1:first + 99]]
+        assert "table_" in within_two_seconds(f"/compare?{query}&match=table&sort=use_rate")
+
+    expect_uploads_beside(f"/compare?run={a}&run={b}&match=table&pair=base")
 
 
 def check_the_limit():
     files = {f"f{i:07}": 1 + i % 1_000 for i in range(MAX_FILES)}
     full, empty, single = add_run(files), add_run({}), add_run({"f": 1})
     most_wasteful = [f"f{i:07}" for i in range(999, 100_000, 1_000)]
-    for path in [f"/api/runs/{full}/files?sort=wasted", f"/api/compare?run={full}&run={empty}&order=asc"]:
+    compared = f"/api/compare?run={full}&run={empty}&order=asc"
+    for path in [f"/api/runs/{full}/files?sort=wasted", compared, f"{compared}&pair=base"]:
         found = get_json(f"{path}&match=f")
         assert found["matched"] == MAX_FILES and names(found) == most_wasteful
 
-    assert status_of(f"/api/compare?run={full}&run={single}") == 422
-    page = call(f"/compare?run={full}&run={single}")
-    assert "too many" in page and "500,500,000" in page and "Subtotal" not in page
+    for pair in ["", "&pair=base"]:
+        assert status_of(f"/api/compare?run={full}&run={single}{pair}") == 422
+        page = call(f"/compare?run={full}&run={single}{pair}")
+        assert "too many" in page and "500,500,000" in page and "Subtotal" not in page
 
     over = add_run({**files, "g": 1})
     for query in ["sort=wasted", "match=g"]:
@@ -103,8 +126,9 @@ def check_the_limit():
 def check_long_names():
     """The names alone take more memory than a request may have."""
     ids = [add_run({f"{i:05}{run}".rjust(4_096, "x"): 1 + i for i in range(16_000)}) for run in range(5)]
-    found = get_json("/api/compare?" + "&".join(f"run={id}" for id in ids))
-    assert found["matched"] == 80_000 and names(found)[0].endswith("x159994")
+    for pair in ["", "&pair=base"]:
+        found = get_json("/api/compare?" + "&".join(f"run={id}" for id in ids) + pair)
+        assert found["matched"] == 80_000 and names(found)[0].endswith("x159994")
 
 
 server = subprocess.Popen([os.environ["PROGRAM"]], env={**os.environ, "DATA": "data"},
@@ -112,6 +136,7 @@ server = subprocess.Popen([os.environ["PROGRAM"]], env={**os.environ, "DATA": "d
 try:
     assert server.stdout.readline().startswith(b"ready")
     check_two_large_runs()
+    check_two_large_runs_in_different_folders()
     check_the_limit()
     check_long_names()
 finally:
