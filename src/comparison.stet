@@ -44,6 +44,13 @@ pub data ComparedFile {
 // The file's full name in each run. These are read only where they're shown, since with many runs
 // they can take much more memory than the figures.
 pub fn ComparedFile.paths(self, state: State, runs: [AnalyzedRun]) -> List<Text?> {
+  claim result.size == runs.size and every column, run in runs {
+    match @in_runs[column] {
+      some(it) => state.files.row((run.id, it.number)) is some(row) and result[column] == row.name
+      none => result[column] is none
+    }
+  }
+
   List.filled_by(runs.size, column => {
     @in_runs[column].map(it => run_files.file_at(state, runs[column].id, it.number).row.name)
   })

@@ -1,4 +1,6 @@
 // Gives one run's files in the order in which a comparison pairs them.
+part proofs/entries
+
 import ./choices { Choices }
 import ./figures { Amount }
 import ./pairing { Pair }
@@ -15,24 +17,86 @@ const max_kept_name_bytes = 64
 // Returns the run's `count` files by base name, with long names left blank. It's empty if files are
 // paired by path, since they're saved in that order.
 pub fn presorted(state: State, run: Int, count: Size, choices: Choices) -> List<Entry> {
-  if choices.pair is :path { return [] }
+  claim is_presorted(state, run, count, choices, result)
+
+  if choices.pair is :path {
+    prove every number in 1..=count { number_at(choices.pair, [], number - 1) == number }
+    return []
+  }
 
   // One run's names do fit, since they all came from its trace.
   var walk = state.files.all().under(run), entries = List<Entry>()
   entries.reserve(count)
-  for number in 1..count + 1 { entries.push(read_entry(edit walk, run, number, choices)) }
+  for number in 1..count + 1 {
+    invariant reads_files(walk, state) and entries.size == number - 1
+    invariant every at, entry in entries {
+      entry.number == at + 1 and entry.turn == 0 and is_file(state, run, choices, entry)
+    }
 
-  // The sort is stable, so files with the same base name stay in the order of their full names.
-  entries.sort_with((a, b) => a.name < b.name)
-  for at in 1..entries.size {
-    if entries[at].name == entries[at - 1].name { entries[at].turn = entries[at - 1].turn + 1 }
+    entries.push(read_entry(edit walk, run, number, choices))
   }
 
-  for edit entry in entries {
-    if entry.name.size > max_kept_name_bytes { entry.name = "" }
+  sort_by_name(edit entries)
+  prove every entry in entries { is_file(state, run, choices, entry) }
+  prove is_by_name(state, run, choices.pair, entries.map(entry => Int(entry.number)))
+  spec numbers = entries.map(entry => Int(entry.number))
+  for at in 0..entries.size {
+    invariant entries.size == count and every i, entry in entries {
+      entry.number == numbers[i]
+        and is_file(state, run, choices, entry)
+        and entry.turn
+          == if i < at { key_at(state, run, choices.pair, entry.number).turn } else { 0 }
+    }
+
+    proof turn_follows(state, run, choices.pair, numbers, at)
+    if at > 0 and entries[at].name == entries[at - 1].name {
+      entries[at].turn = entries[at - 1].turn + 1
+    }
   }
 
+  proof keys_ascend(state, run, choices.pair, numbers)
+  for at in 0..entries.size {
+    invariant entries.size == count and every i, entry in entries {
+      entry.number == numbers[i] and is_kept_entry(state, run, choices, entry)
+    }
+
+    if entries[at].name.size > max_kept_name_bytes { entries[at].name = "" }
+  }
+
+  prove every at in 0..count { number_at(choices.pair, entries, at) == numbers[at] }
   entries
+}
+
+// The sort is stable, so files with the same base name stay in the order of their full names.
+fn sort_by_name(edit entries: List<Entry>) {
+  proved require every at, entry in entries { entry.number == at + 1 }
+  claim entries.size == (old entries).size
+  claim every entry in entries {
+    1 <= entry.number <= entries.size and identical(entry, (old entries)[entry.number - 1])
+  }
+
+  claim every number in 1..=entries.size {
+    any entry in entries { entry.number == number }
+  }
+
+  claim every i, entry in entries {
+    every earlier in entries[..i] {
+      earlier.name < entry.name or (earlier.name == entry.name and earlier.number < entry.number)
+    }
+  }
+
+  spec unsorted = entries
+  prove is_strict_weak_order(entries, (a, b) => a.name < b.name)
+  entries.sort_with((a, b) => a.name < b.name)
+  prove every other in unsorted {
+    any entry in entries { entry.number == other.number }
+  }
+
+  prove every number in 1..=entries.size {
+    any entry in entries { entry.number == number }
+  } by {
+    prove unsorted[number - 1].number == number
+  }
 }
 
 // Returns the run's file at this position in the order. `sorted` is from `presorted`, and `walk`
@@ -45,6 +109,12 @@ pub fn entry_at(
   edit walk: Walk,
   at: Size,
 ) -> Entry {
+  proved require reads_files(walk, state)
+  proved require every entry in sorted { is_kept_entry(state, run, choices, entry) }
+  claim reads_files(walk, state)
+  claim result.number == number_at(choices.pair, sorted, at)
+    and is_entry(state, run, choices, result)
+
   if choices.pair is :path { return read_entry(edit walk, run, at + 1, choices) }
   entry = sorted[at]
   if not entry.name.is_empty() { return entry }
@@ -52,6 +122,12 @@ pub fn entry_at(
 }
 
 fn read_entry(edit walk: Walk, run: Int, number: Size, choices: Choices) -> Entry {
+  claim identical(walk.plan.rows, old walk.plan.rows)
+  claim result.number == number and result.turn == 0
+  claim every state: State {
+    if reads_files(walk, state) { is_file(state, run, choices, result) }
+  }
+
   row = next_row(edit walk, (run, number))
   name = choices.pair.name_of(row.name)
   Entry { number, name, turn: 0, amount: choices.figure().amount(row.totals) }
@@ -81,8 +157,44 @@ pub spec fn number_at(pair: Pair, sorted: [Entry], at: Int) -> Int {
 }
 
 pub spec fn is_entry(state: State, run: Int, choices: Choices, entry: Entry) -> Bool {
-  key = key_at(state, run, choices.pair, entry.number)
-  entry.name == key.name
-    and entry.turn == key.turn
+  is_file(state, run, choices, entry)
+    and entry.turn == key_at(state, run, choices.pair, entry.number).turn
+}
+
+// Whether the entry has the name and the amount of the file with its number.
+spec fn is_file(state: State, run: Int, choices: Choices, entry: Entry) -> Bool {
+  entry.name == name_at(state, run, choices.pair, entry.number)
     and identical(entry.amount, choices.figure().amount(row_at(state, run, entry.number).totals))
+}
+
+// Whether the entry is right, apart from a name that was left blank.
+spec fn is_kept_entry(state: State, run: Int, choices: Choices, entry: Entry) -> Bool {
+  (entry.name.is_empty() or entry.name == name_at(state, run, choices.pair, entry.number))
+    and entry.turn == key_at(state, run, choices.pair, entry.number).turn
+    and identical(entry.amount, choices.figure().amount(row_at(state, run, entry.number).totals))
+}
+
+// Whether `entry_at` gives each of the run's files from `sorted`, and by base name does so in
+// order.
+pub spec fn is_presorted(
+  state: State,
+  run: Int,
+  count: Int,
+  choices: Choices,
+  sorted: [Entry],
+) -> Bool {
+  pair = choices.pair
+  (every entry in sorted { is_kept_entry(state, run, choices, entry) })
+    and (every at in 0..count { 1 <= number_at(pair, sorted, at) <= count })
+    and (every number in 1..=count {
+      any at in 0..count { number_at(pair, sorted, at) == number }
+    })
+    and (pair is :path or every at in 0..count {
+      every earlier in 0..at {
+        is_before(
+          key_at(state, run, pair, number_at(pair, sorted, earlier)),
+          key_at(state, run, pair, number_at(pair, sorted, at)),
+        )
+      }
+    })
 }

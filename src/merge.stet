@@ -24,6 +24,10 @@ pub fn matching_files(state: State, runs: [AnalyzedRun], choices: Choices) -> Li
   claim if are_numbered_by_name(state, runs) { is_in_order(state, runs, choices.pair, result) }
 
   sorted = runs.map(run => entries.presorted(state, run.id, run.summary.files, choices))
+  prove every column, run in runs {
+    entries.is_presorted(state, run.id, run.summary.files, choices, sorted[column])
+  }
+
   var walks = runs.map(run => state.files.all().under(run.id)), heads = Heap<Head>()
 
   // How many of each run's files have been merged or passed over.
@@ -125,6 +129,20 @@ pub fn matching_files(state: State, runs: [AnalyzedRun], choices: Choices) -> Li
 fn comes_first(a: Head, b: Head) -> Bool {
   a.entry.name < b.entry.name
     or (a.entry.name == b.entry.name and (a.entry.turn, a.column) < (b.entry.turn, b.column))
+}
+
+// No two files of one run can share a row.
+pub proof fn keys_are_distinct(state: State, runs: [AnalyzedRun], pair: Pair) {
+  require are_numbered_by_name(state, runs)
+  claim every run in runs {
+    every later in 1..=run.summary.files {
+      every earlier in 1..later {
+        key_at(state, run.id, pair, earlier) != key_at(state, run.id, pair, later)
+      }
+    }
+  } by {
+    entries.turns_ascend(state, run.id, later)
+  }
 }
 
 // The analysis saves every run like this.

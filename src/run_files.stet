@@ -156,7 +156,9 @@ pub spec fn row_at(state: State, run: Int, number: Int) -> FileRow {
 }
 
 pub spec fn matching_numbers(state: State, run: Int, count: Int, choices: Choices) -> [Int] {
-  range_list(1, count + 1).filter(number => choices.matches(row_at(state, run, number).name))
+  range_list(1, count + 1).filter(number => {
+    choices.pair.name_of(row_at(state, run, number).name).contains(choices.search)
+  })
 }
 
 // With no search, the run's own totals are the sum, since the analysis added up the same files.
