@@ -148,6 +148,7 @@ fn group_into_rows(merged: [MergedFile]) -> List<Group> {
 
   var groups = List<Group>()
   for at, file in merged {
+    // Each file either starts a group or ends the last one, so those so far stay covered.
     invariant are_groups_of(merged[..at], groups)
 
     if file.starts_row {
@@ -197,7 +198,6 @@ fn compared_file(
 
   var name = "", in_runs = List<FileInRun?>.filled(runs.size, none)
   for at, file in group {
-    invariant in_runs.size == runs.size
     invariant at == 0 or name == key_of(state, runs, pair, group[at - 1]).name
     invariant every column, entry in in_runs {
       match entry {

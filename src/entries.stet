@@ -86,11 +86,7 @@ fn sort_by_name(edit entries: List<Entry>) {
   }
 
   spec unsorted = entries
-  prove is_strict_weak_order(entries, (a, b) => a.name < b.name)
   entries.sort_with((a, b) => a.name < b.name)
-  prove every other in unsorted {
-    any entry in entries { entry.number == other.number }
-  }
 
   prove every number in 1..=entries.size {
     any entry in entries { entry.number == number }

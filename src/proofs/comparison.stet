@@ -142,7 +142,6 @@ proof fn group_is_whole(
   key = key_of(state, runs, choices.pair, merged[group.start])
   files = merged[group.start..group.end]
   merge.keys_are_distinct(state, runs, choices.pair)
-  prove key.name.contains(choices.search)
   prove every file in files {
     merge.is_match(state, runs, choices, file) and key_of(state, runs, choices.pair, file) == key
   }
@@ -160,10 +159,6 @@ proof fn group_is_whole(
     number_in(state, run, choices.pair, key) is none or any file in merged {
       file.column == column and key_of(state, runs, choices.pair, file) == key
     }
-  }
-
-  prove every column, run in runs {
-    number_in(state, run, choices.pair, key) is none or any file in files { file.column == column }
   }
 }
 
@@ -271,12 +266,6 @@ proof fn first_files_add_up(
       sum_differs_at(
         keys,
         at,
-        key => count_among(state, run, choices, key, count),
-        key => count_among(state, run, choices, key, count - 1),
-      )
-    } else {
-      sum_same(
-        keys,
         key => count_among(state, run, choices, key, count),
         key => count_among(state, run, choices, key, count - 1),
       )

@@ -21,11 +21,8 @@ proof fn turn_follows(state: State, run: Int, pair: Pair, numbers: [Int], at: In
     == if is_repeat { key_at(state, run, pair, numbers[at - 1]).turn + 1 } else { 0 }
 
   start = if is_repeat { numbers[at - 1] + 1 } else { 1 }
-  prove every other in start..numbers[at] { name_at(state, run, pair, other) != name } by {
-    prove numbers.has(other)
-  }
+  prove every other in start..numbers[at] { name_at(state, run, pair, other) != name }
 
-  prove range_list(start, numbers[at]).count(other => name_at(state, run, pair, other) == name) == 0
   prove range_list(1, numbers[at]) == range_list(1, start) + range_list(start, numbers[at])
   if is_repeat {
     prove range_list(1, start) == range_list(1, start - 1) + [start - 1]
