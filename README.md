@@ -4,7 +4,7 @@ An HTTP service that shows whether prefetching fetched what programs later read.
 page faults and readahead windows. It's analyzed in the background, and the pages then show each
 file's windows, the faults that each one served, the faults that none covered and the pages that
 were wasted. Check two or more runs in the list to compare them. A run's files and a
-comparison's can be searched, and ranked by any figure.
+comparison's can be searched, and ranked by any figure. A comparison can ignore the files' folders.
 
 **Nobody signs in.** Anyone who can reach the server can see, upload and delete runs.
 
@@ -52,6 +52,28 @@ end, gets 404, and a run that isn't analyzed gets 409.
 they match or not. Past that the JSON gets 422, a run's page lists all of its files by name, and a
 comparison's has just the totals. A run of any size can be listed by name. Comparing two runs of
 100,000 files takes about 0.1 s, and a million files take about 0.5 s and 100 MB of memory.
+
+## Comparing runs that used different folders
+
+    curl '127.0.0.1:8080/api/compare?run=1&run=2&pair=base'
+
+A comparison also takes `pair`, which on its page is the box "Ignore folders":
+- `path` pairs files by their exact names. It's the default, also if `pair` is empty.
+- `base` pairs them by base name, which is the text after the last `/`. A name that has no `/`, or
+  ends in one, is its own base name. Case matters.
+- Anything else gets 400.
+
+With `base`, each row is named by its base name, and `match`, sorting by name and ties all go by
+that, so a search doesn't see the folders. Each of the JSON's `files` also has `paths`: the file's
+full name in each run, oldest first, or null where it's absent.
+
+**If one run has several files with the same base name, each gets a row of its own,** so `name` can
+repeat. They're paired in the order of their full names: each run's first with the others' first, and
+so on. That can pair the wrong files if a run lacks one of them, so check `paths`. The page shows the
+full names in those rows.
+
+Two runs of 100,000 files take about 0.15 s this way, or up to 1 s if their base names have over 64
+bytes. A million files take 1 to 3 s and up to 300 MB of memory.
 
 ## Traces
 
@@ -112,13 +134,16 @@ Proved about saving (src/results.stet and src/workers.stet):
   only tested.
 
 Proved about the lists of files, given each file's saved row (src/ranking.stet, src/run_files.stet and
-src/comparison.stet):
+src/comparison.stet), whether or not folders are ignored:
 - A page has just the matching files whose places in the order asked start at `from`, with ties by
   name and "n/a" last. The next page starts where it ends, so paging gives each file exactly once.
   Within the limit, only a `from` past the end is refused.
 - Each listed file has its own saved figures and number. In a comparison it has those of each run's
   file with that exact name, and is absent only from a run that has none. It's ranked by its change
   from the oldest run to the newest.
+- If folders are ignored, the base name takes the name's place, as it's defined above, in the search
+  and the subtotals too. A row has each run's first file with that base name, or each one's second,
+  and so on, and its paths are those files' full names.
 - A subtotal's counts are the sums over the matching files. With no search it may be the run's own
   totals, which the analysis added up from the same files.
 - The files' changes in any count add up to the change in those sums.
@@ -144,9 +169,10 @@ Only tested:
 - All that the pages and the JSON show, including the rates and why a line is bad. Drawn traces with
   several files and decimal times are uploaded, and their run, file, window and fault pages are
   compared with a plain reading of the spec.
-- Reading `match`, `sort`, `order` and the chosen runs from an address, with their defaults, and
-  working out a figure or a change from the counts. The JSON lists of drawn runs are paged through
-  and compared with a plain reading of the rules.
+- Reading `match`, `sort`, `order`, `pair` and the chosen runs from an address, with their defaults,
+  and working out a figure or a change from the counts. The JSON lists of drawn runs are paged
+  through and compared with a plain reading of the rules.
+- That a page shows the full names in just the rows that share a base name.
 - That the controls and links keep the other choices, and what happens past 1,000,000 files.
 - That a list over two runs of 100,000 files comes within two seconds, and doesn't hold up uploads.
 - Putting the worker's copy back together from its chunks, and downloading a trace.
