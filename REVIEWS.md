@@ -1,0 +1,59 @@
+# Reviews
+
+## 2027-01-07, at acde74b
+Two bugs, both in comparisons that are within README.md's limit but have very long file names. I saw
+no lost data, and no figure or order that breaks the rules.
+
+### Bugs
+1. **A comparison of under a million files can get 500.**
+   - Input: on a fresh, idle server, upload 60 runs of 15,000 files, each trace about 60 MB. Run K's
+     line I is `1 /tmp/K/DIR/HASH.parquet window 0 8`, where DIR is 3,900 `d`s and HASH is the SHA-256
+     of I in hex. Once they're analyzed, get `/api/compare?run=1&…&run=60&pair=base`.
+   - Right answer: 200, with `matched` 15,000. These are 900,000 files with names under 4,096 bytes,
+     and README.md says that one request can search, rank or pair up to 1,000,000.
+   - What it did: 500 `over_cpu`, "this needs more CPU time than a request's limit of 250 ms", after
+     5 to 7 s, in 8 tries of 8. With just 40 of the runs it failed in 1 try of 6, and with `match=a`
+     in place of `pair=base` in 2 of 8, so the same request can work and then fail. With 66 such runs
+     the page gave "Error 500", without even the runs' totals.
+   - I didn't see it with neither `pair` nor `match`, or with names of up to 2,000 bytes.
+2. **Ignoring folders over hundreds of runs can get 507.** The last ticket's closing note expected
+   this, but README.md gives no such limit.
+   - Input: 400 runs of 100 files. Run K's line I is `1 /K/DIR/fI fault 0`, where DIR is 4,000 `d`s.
+     Get `/api/compare` with all 400 and `pair=base`.
+   - Right answer: 200, with 100 rows and their `paths`. It's only 40,000 files.
+   - What it did: 507 `over_memory`. With 300 runs it answers, in 125 MB. With 700, the page and the
+     JSON without `pair` still work.
+
+### For the owner to decide
+- **Ignoring folders can split a file from itself.** This is the open question in NOTES.md, at its
+  worst. One run has `1 /t1/x/log window 0 100` and `1 /t1/y/log window 0 5`, and the next has only
+  the second line. With `pair=base`, x/log is paired with y/log (100, 5, change −95), and y/log is
+  "absent" (change −5) from a run that has that very path, unchanged. The page shows the full names
+  and a note. The JSON has `paths`, but nothing that marks the row as a guess. Should files whose
+  paths are the same, or end in the same folders, be paired first?
+- **Ignoring folders sometimes takes over two seconds while the server is busy.** Two runs of 100,000
+  files with 72-byte base names take about 0.5 s. While a run of 600,000 files was being analyzed or
+  deleted, about 1 request in 10 took from 1.8 to 3.8 s. Without `pair`, none took over 0.5 s. With
+  600-byte names, one took 6.3 s. Do the two seconds apply then? Also, a million files with 72-byte
+  base names took 3 to 7 s on an idle server, and once 11 s, where README.md says 1 to 3 s.
+- **A comment at a line's end can turn a window into a fault,** as README.md warns.
+  `1 a window 0 8 # page fault 3` is accepted as one fault in the file `a window 0 8 # page`, so its 8
+  wasted pages go uncounted. Two joined lines do the same. You've settled this, so it's listed only
+  because it gives a wrong figure with no warning.
+
+### What I tried, with the built server, and found right
+- 40 drawn traces with many ties and odd names (quotes, markup, NUL, tabs, `&`, `%41`, `fault`, a
+  final `/`, repeated base names), against a model of my own. 2,500 comparisons and as many lists of
+  a run's files were paged to the end as JSON, and the comparisons also by their pages' Next links.
+- The edges of times, pages, lengths, names, `from`, `pair` and the 64 MiB limit; a total past 2^53;
+  exactly 1,000,000 files and one more; 2,500 runs in one comparison; and paging the list of runs.
+- Uploads that are empty, chunked, compressed, UTF-16, cut short or from another site; odd file names
+  in the form; and a run's own download uploaded again.
+- Twelve uploads at once with one idempotency key; the same trace twice, with one deleted; 20
+  comparisons at once; and deleting a run while it's being compared.
+- Ten kills or shutdowns amid uploads, analyses and deletions. Each accepted trace came back byte for
+  byte with the right totals, and no deleted run came back.
+- A second server on the same data, which is refused; data reached through a link; and a trace, the
+  journal or a table cut short, which gave 503 or a refusal to start.
+
+Not tried: a full disk, too little memory, and how the pages look in a browser.
