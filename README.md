@@ -122,64 +122,61 @@ Proved about the analysis (src/analysis.stet and src/totals.stet):
   and their used and wasted pages. A trace's totals count the same over all of its files, so its
   credited and uncredited faults add up to its number of fault lines.
 
-Proved about saving (src/results.stet and src/workers.stet):
-- A worker saves the analysis of the copy that it read of that run's trace, and refuses the run only
-  for a bad line in that copy.
-- A batch writes only that analysis's rows, each under its own file and window, and leaves other
-  runs' rows alone.
-- If each batch goes on from where the last one ended, and nothing else changes the run in between,
-  the run is marked as analyzed with exactly those rows and totals.
-- A worker starts each batch afresh or where an earlier one ended, and its saving doesn't succeed
-  until a batch has marked the run. That it always goes on from the latest batch, and so ends, is
-  only tested.
+Proved about saving the results, which is done in batches (src/results.stet and src/workers.stet):
+- What's saved for a run is the analysis of the server's working copy of its trace, and the run is
+  refused only for a bad line in that copy.
+- Each result is saved under its own run, file and window, and other runs' results are left alone.
+- If each batch follows on from the last, and nothing else changes the run meanwhile, the run is
+  marked as analyzed with exactly that analysis's results and totals.
+- No batch skips ahead, and saving doesn't report success until the run is analyzed or refused. That
+  it never goes back, and so comes to an end, is only tested.
 
-Proved about the lists of files, given each file's saved row (src/ranking.stet, src/run_files.stet and
-src/comparison.stet), whether or not folders are ignored:
-- A page has just the matching files whose places in the order asked start at `from`, with ties by
-  name and "n/a" last. The next page starts where it ends, so paging gives each file exactly once.
-  Within the limit, only a `from` past the end is refused.
-- Each listed file has its own saved figures and number. In a comparison it has those of each run's
-  file with that exact name, and is absent only from a run that has none. It's ranked by its change
-  from the oldest run to the newest.
-- If folders are ignored, the base name takes the name's place, as it's defined above, in the search
-  and the subtotals too. A row has each run's first file with that base name, or each one's second,
-  and so on, and its paths are those files' full names.
-- A subtotal's counts are the sums over the matching files. With no search it may be the run's own
-  totals, which the analysis added up from the same files.
-- The files' changes in any count add up to the change in those sums.
+Proved about the lists of files, in a run and in a comparison (src/ranking.stet, src/run_files.stet
+and src/comparison.stet):
+- Paging gives each matching file exactly once, in the order asked, with ties by name and "n/a" last.
+  Within the limit on files, only a `from` past the end is refused.
+- Each listed file has its own saved figures and number.
+- A comparison's row has each run's file with that exact name, and says "absent" only for a run that
+  has none. Rows are ranked by their change from the first run to the last.
+- If folders are ignored, searching, ordering and pairing go by base names instead, and a row's
+  `paths` are its files' full names. Where a run has several files with one base name, they're paired
+  in the order of their full names. **That needn't pair the same files,** and a row can then say
+  "absent" for a run that has the file in another row.
+- A subtotal's counts are the sums over the matching files, and the files' changes in any count add
+  up to the subtotals' change.
 
-What's said there of a comparison's files takes it as given that each run's files are numbered in the
-order of their names, which is how they're read and saved above.
+Those proofs take two things as given, which come from the reading, analysis and saving above: a run's
+files are numbered in the order of their names, and its totals are the sums of theirs.
 
 Proved for every route and job, and also checked on every change to the data (src/state.stet):
 - A run's id always means the same trace.
 - Once a run is analyzed, refused or stopped, its status and results can't change until it's deleted.
-- A deleted run stays on the list of those to sweep until all of its rows are gone.
+- A deleted run stays due for cleaning up until all of its results are gone.
 
-These proofs are about calls that return, so they don't rule out a panic or running out of memory.
-Those about stored data take the store's word for how its tables work.
+**No proof says that a request gets its answer.** It may still panic, or run out of time or memory.
+Comparisons within the limit on files have failed with 500 or 507 when their names had about 4,000
+bytes (see REVIEWS.md). The proofs about stored data take the store's word for how its tables work.
 
 Checked at run time, on every change to the data, but not proved (src/state.stet):
-- The copy of a trace that's kept for its worker has the upload's SHA-256, and stays as it is while
-  the run waits.
+- The working copy of a trace has the upload's SHA-256, and stays as it is while the run waits.
 - A run counts as analyzed only once it has as many saved files, windows and faults as its totals
-  say. That also covers two tries that overlap.
+  say, even if two tries at analyzing it overlap.
 
 Only tested:
 - All that the pages and the JSON show, including the rates and why a line is bad. Drawn traces with
   several files and decimal times are uploaded, and their run, file, window and fault pages are
   compared with a plain reading of the spec.
 - Reading `match`, `sort`, `order`, `pair` and the chosen runs from an address, with their defaults,
-  and working out a figure or a change from the counts. The JSON lists of drawn runs are paged
-  through and compared with a plain reading of the rules.
+  putting the runs oldest first, and working out a figure or a change from the counts. The JSON lists
+  of drawn runs are paged through and compared with a plain reading of the rules.
 - That a page shows the full names in just the rows that share a base name.
 - That the controls and links keep the other choices, and what happens past 1,000,000 files.
 - That a list over two runs of 100,000 files comes within two seconds, and doesn't hold up uploads.
-- Putting the worker's copy back together from its chunks, and downloading a trace.
+- Reading a trace's working copy back from the store, and downloading a trace.
 - That an accepted trace is kept and analyzed despite crashes, power failures and a full disk, with
   uploads and deletions at the same time, and at the largest size.
 - That an analysis which panics or runs out of memory is tried again, and is `stopped` the fifth time.
 - That a small trace doesn't wait for large ones, and that large ones don't run each other out of
   memory.
 - That an upload which repeats an idempotency key gets the first one's run.
-- That a sweep does run, and leaves none of a deleted run's rows in the tables on disk.
+- That a deleted run does get cleaned up, leaving none of its results in the tables on disk.
