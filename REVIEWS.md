@@ -21,8 +21,8 @@ no lost data, and no figure or order that breaks the rules.
    - Input: 400 runs of 100 files. Run K's line I is `1 /K/DIR/fI fault 0`, where DIR is 4,000 `d`s.
      Get `/api/compare` with all 400 and `pair=base`.
    - Right answer: 200, with 100 rows and their `paths`. It's only 40,000 files.
-   - What it did: 507 `over_memory`. With 300 runs it answers, in 125 MB. With 700, the page and the
-     JSON without `pair` still work.
+   - What it did: 507 `over_memory`. With 300 runs it answers, in 125 MB. The page with `pair=base`
+     still works with 700, and so does the JSON without it.
 
 ### For the owner to decide
 - **Ignoring folders can split a file from itself.** This is the open question in NOTES.md, at its
@@ -33,8 +33,8 @@ no lost data, and no figure or order that breaks the rules.
   paths are the same, or end in the same folders, be paired first?
 - **Ignoring folders sometimes takes over two seconds while the server is busy.** Two runs of 100,000
   files with 72-byte base names take about 0.5 s. While a run of 600,000 files was being analyzed or
-  deleted, about 1 request in 10 took from 1.8 to 3.8 s. Without `pair`, none took over 0.5 s. With
-  600-byte names, one took 6.3 s. Do the two seconds apply then? Also, a million files with 72-byte
+  deleted, about 1 request in 10 took from 1.8 to 3.8 s. With 600-byte base names, one took 6.3 s.
+  Without `pair`, none took over 0.5 s. Do the two seconds apply then? Also, a million files with 72-byte
   base names took 3 to 7 s on an idle server, and once 11 s, where README.md says 1 to 3 s.
 - **A comment at a line's end can turn a window into a fault,** as README.md warns.
   `1 a window 0 8 # page fault 3` is accepted as one fault in the file `a window 0 8 # page`, so its 8
