@@ -57,3 +57,57 @@ no lost data, and no figure or order that breaks the rules.
   journal or a table cut short, which gave 503 or a refusal to start.
 
 Not tried: a full disk, too little memory, and how the pages look in a browser.
+
+## 2027-01-07, at d6a9137
+A second look, at what the review above left out. One more bug, which is rare and passes on a retry.
+I saw no lost data, and no figure that breaks the rules. The code hasn't changed, so the two bugs and
+the questions above still stand.
+
+### Bugs
+1. **Ranking a million files now and then gets 500 or 503 while large traces are being analyzed.**
+   Unlike bug 1 above, it needs neither long names nor many runs.
+   - Input: a trace of N files has the lines `1 /DIR/fI window 0 L`, for I from 0 to N − 1, where L is
+     I × 7919 mod 9973 + 1. On a fresh server with 4 cores, upload run 1 with 1,000,000 files, runs 2
+     and 3 with 500,000 and runs 4 and 5 with 100,000, with DIR from `a` to `e`, and wait for them.
+     Then upload one of 1,500,000 files six times. Until those are analyzed, which takes about 75 s,
+     have four callers keep getting `/api/runs/1/files?sort=wasted`.
+   - Right answer: 200 each time. README.md says that one request can rank up to 1,000,000 files, and
+     large traces are analyzed in the background so that the service can be used meanwhile.
+   - What it did: of 541 requests, four got 500 `over_cpu`, "ask for less at a time", in under a
+     second, and one got 503 `unavailable`, "the request was interrupted". With four uploads in place
+     of six, each of three tries had one or two 500s in about 350 requests. With eight callers of
+     `/api/compare?run=2&run=3`, 597 requests had three 500s and two 503s.
+   - A lone caller can get the 503 too: once in 391 requests, over two tries with ten uploads.
+   - I didn't see it with no analysis going on, even with 16 callers, or in 9,000 comparisons of two
+     runs of 100,000 files during analyses, of which the slowest took 1.6 s.
+
+### For the owner to decide
+- **`curl -d` in place of `--data-binary` can empty a whole trace, with no warning.** It's README.md's
+  gap about joined lines at its worst, since `-d` drops every line break. sample.trace begins with a
+  comment, so `curl -d @sample.trace '127.0.0.1:8080/api/runs?name=x'` gives an `analyzed` run with no
+  files, faults or waste, where the trace has 9 faults and 71 wasted pages. A trace with no comments
+  and under 4 KB can become one fault in one file. README.md warns of two joined lines, but not of
+  this slip. Should it, or should a trace that has text but no fault or window be refused?
+
+### What I tried, with the built server, and found right
+- Every file's, window's and uncredited list's page for 150 drawn traces, against a model of my own:
+  11,000 lists, followed by their Next links. The traces had ties, decimal times, times near 2^64,
+  pages near 2^62, tabs, mixed line endings and a byte order mark.
+- Data from three earlier releases (d27e9f7, 921780d and 249df25), each killed during an analysis and
+  just after a deletion. Results, refusals, downloads and idempotency keys all carried over.
+- Ten shapes of 64 MiB trace, such as one line, only line breaks, 5.6 million faults on one page, 4.5
+  million windows and 4.5 million files. The slowest took 25 s and 1.8 GB, and deep pages were quick.
+- A full or failing disk during an analysis, by making writes, syncs, reads or opens fail with
+  `strace`. Each time the server recovered by itself, and kept every upload that it had accepted.
+- Too little memory, with `STET_MEMORY` from 512M to 4G and up to 24 uploads of 64 MiB at once.
+  Uploads that didn't fit got 503 or 507. Only a trace that couldn't fit alone was `stopped`: I
+  couldn't get uploads to stop one that fits, which NOTES.md says they may.
+- 100,000 runs from 32 callers. The next gets 507, a repeated key still gets its run, and deleting one
+  run makes room for one.
+- Deleting a run during its download, resuming a download, odd names of runs, searching for a whole
+  name of 4,096 bytes, and numbers out of range in addresses.
+- In a simulation, not the built server: a deleted trace's text is gone from the disk after 25 hours,
+  and another run with the same bytes as a deleted one can still be downloaded after four days.
+
+Not tried: the 64 GiB quota, a disk that's really full, and how the pages look in a browser, since
+Stet's test tabs don't open this server's pages.
