@@ -185,6 +185,33 @@ test "a refused run's page says why" {
   })
 }
 
+test "a trace that lost its line breaks and begins with a comment is refused" {
+  with_server(() => {
+    joined = "# bench1 a window 0 82 a fault 0"
+    run = finished(upload("joined", joined).int_at("id"))
+    expect run.text_at("status") == "refused" and run.int_at("bad_line.line") == 1
+    problem = run.text_at("bad_line.problem")
+    expect problem.contains("line breaks may have been lost") and problem.contains("--data-binary")
+    expect text_of("/runs/1").contains("refused at line 1: {problem}.")
+    expect anonymous().get("/runs/1/trace").body == joined
+  })
+}
+
+test "any other trace can do without a last line break" {
+  with_server(() => {
+    for (trace, files, wasted) in [
+      ("# bench\n", 0, 0),
+      ("", 0, 0),
+      ("1 a window 0 8", 1, 8),
+      ("1 a window 0 8\n# end", 1, 8),
+    ] {
+      run = finished(upload("short", trace).int_at("id"))
+      expect run.text_at("status") == "analyzed"
+      expect run.int_at("totals.files") == files and run.int_at("totals.wasted") == wasted
+    }
+  })
+}
+
 test "a run's files come a page at a time" {
   with_server(() => {
     add_run("many", List.filled_by(101, i => "1 file{(i + 1).zero_pad(3)} fault 0").join("\n"))
