@@ -98,6 +98,9 @@ pub fn parse(contents: [u8]) -> List<FileTrace> {
 
   claim if succeeds { result.sum(file => file.faults.size) == fault_count(lines) }
   claim if succeeds { result.sum(file => file.windows.size) == window_count(lines) }
+
+  // Text that may have lost its line breaks never passes for a run in which nothing happened.
+  claim if succeeds and lines.size == 1 { result.is_empty() == lines[0].trim().is_empty() }
   claim if fails BadLine(bad) {
     lines.find_where(text => meaning(text) is :bad) == bad.line - 1
   }

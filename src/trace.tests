@@ -95,6 +95,18 @@ test "however its lines end, a trace is either counted in full or refused" (
   expect files.all(file => file.name == "a")
 }
 
+test "a trace that lost all of its line breaks never looks like a run with no files" (
+  lines: List<Written>,
+) {
+  start = each("", " ", "\u{feff}")
+  files = parse("{start}{lines.map(line => line.text).join("")}{each("", "\r")}") catch bad {
+    expect bad.line == 1 and lines.any(line => line is not :blank)
+    return
+  }
+
+  expect files.is_empty() == lines.all(line => line is :blank)
+}
+
 expect time_text(0) == "0" and time_text(10_050_000_000) == "10.05"
 
 test "a window reads back as it was written" (
