@@ -25,6 +25,9 @@ The first answers with the run's `id`. Send an `idempotency-key` header to make 
 second has the run's `status`: `waiting`, `analyzed` (with `totals`), `refused` (with `bad_line`) or
 `stopped`.
 
+**Use `--data-binary`, and not `-d`,** which drops the trace's line breaks. Most such traces are
+refused, but a short one can become one valid line, and then has the wrong figures with no warning.
+
 ## Finding files
 
     curl '127.0.0.1:8080/api/runs/1/files?match=/data/&sort=wasted'
@@ -85,7 +88,8 @@ bytes. A million files take 1 to 3 s and up to 300 MB of memory.
 Lines may be in any order, and end with LF or CR LF. Those that are blank or begin with `#` are
 skipped. A time is in any one unit, with up to 9 decimal places. A file's name may have spaces, but
 no line may have a carriage return inside it. One bad line refuses the whole trace, and the run's
-page says which line and why.
+page says which line and why. So does a comment in a trace that has no line break at all, since its
+breaks may have been lost.
 
 **Two lines that have lost the break between them can be read as one,** with no warning, because a
 name may have spaces. `1 a window 0 42 a fault 0` is one fault in the file `a window 0 42 a`. The same
@@ -107,7 +111,8 @@ src/trace_format.stet):
 - Each fault line and window line reaches the analysis exactly once, under the file that it names,
   with its line number, its exact time and its pages. Nothing else does. Each file comes once, in
   byte order.
-- A trace is refused only if it has a bad line, and then always, with the number of the first one.
+- A trace that has a bad line is refused, with the number of the first one. So is one that's just a
+  comment with no line break, at line 1. No other trace is refused.
 - A line that's written as above, with single spaces and within the limits, means what was written,
   whatever words its file's name has.
 

@@ -34,6 +34,7 @@ pub table Problem | message: Str {
   bad_page        | "its page must be a whole number from 0 to 2^62 - 1"
   bad_length      | "its length must be a whole number from 1 to 2^32"
   stray_return    | "it has a carriage return inside it, and lines must end with LF or CR LF"
+  lost_breaks     | "the whole trace is one comment, so its line breaks may have been lost (with curl, use --data-binary and not -d)"
 }
 
 pub data BadLine { line: Int, problem: Problem }
@@ -79,7 +80,8 @@ spec fn has_line(files: [FileTrace], line: Int, said: format.Meaning) -> Bool {
   }
 }
 
-// Returns the trace's files in the order of their names. Fails at the first bad line.
+// Returns the trace's files in the order of their names. Fails at the first bad line, or if the
+// whole trace is a comment with no line break.
 pub fn parse(contents: [u8]) -> List<FileTrace> {
   spec lines = lines_in(contents)
   claim if succeeds {
@@ -103,6 +105,7 @@ pub fn parse(contents: [u8]) -> List<FileTrace> {
   claim if succeeds and lines.size == 1 { result.is_empty() == lines[0].trim().is_empty() }
   claim if fails BadLine(bad) {
     lines.find_where(text => meaning(text) is :bad) == bad.line - 1
+      or (format.is_one_comment(lines) and bad == BadLine { line: 1, problem: :lost_breaks })
   }
 
   var files = List<FileTrace>(), positions = Map<Text, Size>(), line = 0
@@ -114,6 +117,7 @@ pub fn parse(contents: [u8]) -> List<FileTrace> {
     invariant every i in 0..line { has_line(files, i + 1, meaning(lines[i])) }
     invariant files.sum(file => file.faults.size) == fault_count(lines[..line])
     invariant files.sum(file => file.windows.size) == window_count(lines[..line])
+    invariant if line == 1 and lines.size == 1 { files.is_empty() == lines[0].trim().is_empty() }
 
     prove bytes == lines[line]
     proof format.counts_after(lines, line)
@@ -124,7 +128,12 @@ pub fn parse(contents: [u8]) -> List<FileTrace> {
       fail BadLine { line, problem: if text.utf8() is none { :not_text } else { :stray_return } }
     }
 
-    if text.is_empty() or text.starts_with("#") { continue }
+    if text.is_empty() { continue }
+    if text.starts_with("#") {
+      if line == 1 and not contents.has('\n') { fail BadLine { line, problem: :lost_breaks } }
+      continue
+    }
+
     (name, event) = parse_line(line, text) catch problem { fail BadLine { line, problem } }
 
     at = positions.get_or_insert(name, files.size)

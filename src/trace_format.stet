@@ -15,6 +15,11 @@ pub spec fn lines_in(contents: [u8]) -> List<List<u8>> {
   (contents.strip_prefix("\u{feff}") else contents).parts('\n')
 }
 
+// Whether there's no line break, and the one line would be skipped though it isn't blank.
+pub spec fn is_one_comment(lines: [List<u8>]) -> Bool {
+  lines.size == 1 and meaning(lines[0]) is :nothing and lines[0].trim().size > 0
+}
+
 pub spec fn fault_count(lines: [List<u8>]) -> Int {
   opaque
   lines.count(line => meaning(line) is :fault(_, _, _))
