@@ -56,6 +56,11 @@ they match or not. Past that the JSON gets 422, a run's page lists all of its fi
 comparison's has just the totals. A run of any size can be listed by name. Comparing two runs of
 100,000 files takes about 0.1 s, and a million files take about 0.5 s and 100 MB of memory.
 
+These times are for an idle server, where a list over two runs of 100,000 files comes within two
+seconds. On a busy one, a list within the limit takes as long as it needs. **A busy server may also
+answer 503, and then you should ask again.** That happens to under 1 in 100 lists of a million files
+while large traces are being analyzed.
+
 ## Comparing runs that used different folders
 
     curl '127.0.0.1:8080/api/compare?run=1&run=2&pair=base'
@@ -176,7 +181,9 @@ Only tested:
   of drawn runs are paged through and compared with a plain reading of the rules.
 - That a page shows the full names in just the rows that share a base name.
 - That the controls and links keep the other choices, and what happens past 1,000,000 files.
-- That a list over two runs of 100,000 files comes within two seconds, and doesn't hold up uploads.
+- That a list over two runs of 100,000 files comes within two seconds on an idle server, and doesn't
+  hold up uploads.
+- That a list of a million files gets its answer among 48 at once, and while large traces are analyzed.
 - Reading a trace's working copy back from the store, and downloading a trace.
 - That an accepted trace is kept and analyzed despite crashes, power failures and a full disk, with
   uploads and deletions at the same time, and at the largest size.
@@ -185,3 +192,6 @@ Only tested:
   memory.
 - That an upload which repeats an idempotency key gets the first one's run.
 - That a deleted run does get cleaned up, leaving none of its results in the tables on disk.
+
+`.ci/run` runs the proofs and the tests, apart from the scripts in slow/. Those take minutes each, and
+are run by hand, as in `PROGRAM=tmp/main PORT=8081 slow/busy_server.py`.

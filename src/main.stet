@@ -25,13 +25,24 @@ const max_stored_bytes = 64 << 30
 
 fn add_routes(edit router: http.Router<()>) {
   uploads.add_routes(edit router)
-  run_pages.add_routes(edit router)
   file_pages.add_routes(edit router)
-  compare_page.add_routes(edit router)
   deletion.add_routes(edit router)
-  api.add_routes(edit router)
+  add_list_routes(edit router)
   workers.add_work(edit router)
   router.health("/healthz", () => true)
+}
+
+// A list is limited by its number of files, so one that's within that limit gets all the time that
+// it needs. It's made in `database.read`, which gives other requests their turns, and stops if the
+// caller leaves.
+fn add_list_routes(edit router: http.Router<()>) {
+  router.any_cpu(unhurried => {
+    unhurried.with(http.Options { time_limit: forever }, group => {
+      run_pages.add_routes(edit group)
+      compare_page.add_routes(edit group)
+      api.add_routes(edit group)
+    })
+  })
 }
 
 // HOSTS lists the names that the server answers to, and DATA is the folder for its data.
