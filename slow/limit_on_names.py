@@ -1,0 +1,80 @@
+#!/usr/bin/env python3
+"""Compares runs at README.md's limit on names, and past it, on a server with 4 GB of memory."""
+import hashlib
+import json
+import os
+import subprocess
+import tempfile
+import time
+import urllib.error
+import urllib.request
+
+URL = f"http://127.0.0.1:{os.environ['PORT']}"
+client = urllib.request.build_opener(urllib.request.ProxyHandler({}))
+
+
+def call(path, body=None):
+    request = urllib.request.Request(URL + path, body, {"content-type": "text/plain"})
+    try:
+        with client.open(request, timeout=300) as reply:
+            return reply.status, reply.read()
+    except urllib.error.HTTPError as refusal:
+        return refusal.code, refusal.read()
+
+
+def add_run(names):
+    """Each file wastes 8 pages. Returns the run's id once it's analyzed."""
+    trace = "".join(f"1 {name} window 0 8\n" for name in names)
+    id = json.loads(call("/api/runs?name=run", trace.encode())[1])["id"]
+    deadline = time.monotonic() + 240
+    while (status := json.loads(call(f"/api/runs/{id}")[1])["status"]) == "waiting":
+        assert time.monotonic() < deadline, f"run {id} is still waiting"
+        time.sleep(0.005)
+    assert status == "analyzed", status
+    return id
+
+
+def choosing(ids):
+    return "&".join(f"run={id}" for id in ids)
+
+
+def expect_list(query, matched):
+    started = time.monotonic()
+    status, reply = call(f"/api/compare?{query}")
+    seconds = time.monotonic() - started
+    assert status == 200, (status, reply)
+    assert json.loads(reply)["matched"] == matched
+    status, page = call(f"/compare?{query}")
+    assert status == 200 and f"Subtotal of {matched:,} matching".encode() in page, status
+    print(f"{matched:,} rows: {len(reply):,} bytes of JSON in {seconds:.1f} s, {len(page):,} of HTML")
+
+
+def expect_just_totals(query):
+    status, reply = call(f"/api/compare?{query}")
+    assert status == 422 and json.loads(reply)["error"] == "names_too_long", (status, reply[:200])
+    status, page = call(f"/compare?{query}")
+    assert status == 200 and b"Wasted pages" in page and b"only their totals" in page
+    assert b"Subtotal" not in page
+
+
+def check_sixty_large_runs():
+    """They have 900,000 files, whose names take 3.6 GB."""
+    bases = [hashlib.sha256(str(i).encode()).hexdigest() + ".parquet" for i in range(15_000)]
+    ids = [add_run(f"/tmp/{run}/{'d' * 3_900}/{base}" for base in bases) for run in range(60)]
+    for _ in range(5):
+        expect_just_totals(f"{choosing(ids)}&pair=base")
+        expect_list(f"{choosing(ids)}&match=a", 900_000)
+    expect_list(f"{choosing(ids[:6])}&pair=base", 15_000)
+
+
+for check in [check_sixty_large_runs]:
+    with tempfile.TemporaryDirectory() as data:
+        env = {**os.environ, "DATA": data, "STET_MEMORY": "4G"}
+        server = subprocess.Popen([os.environ["PROGRAM"]], env=env, stdout=subprocess.PIPE,
+                                  stderr=subprocess.DEVNULL)
+        try:
+            assert server.stdout.readline().startswith(b"ready")
+            check()
+        finally:
+            server.kill()
+            server.wait()
