@@ -9,6 +9,7 @@ import time
 import urllib.error
 import urllib.request
 
+MAX_NAME_BYTES = 400_000_000
 URL = f"http://127.0.0.1:{os.environ['PORT']}"
 client = urllib.request.build_opener(urllib.request.ProxyHandler({}))
 
@@ -67,7 +68,57 @@ def check_sixty_large_runs():
     expect_list(f"{choosing(ids[:6])}&pair=base", 15_000)
 
 
-for check in [check_sixty_large_runs]:
+def counted(name):
+    return sum(6 if c < " " or c in "\"&'<>\\" else 1 for c in name)
+
+
+def expect_exact_limit(ids, name_bytes, matched):
+    """Adds a run that fills the limit with one more row for each name, or passes it by a byte."""
+    whole, rest = divmod(MAX_NAME_BYTES - name_bytes - 1, 4_000)
+    names = [str(i).rjust(4_000, "z") for i in range(whole)]
+    at_limit, over = add_run(names + ["y" * (rest + 1)]), add_run(names + ["y" * (rest + 2)])
+    expect_list(f"{choosing(ids + [at_limit])}&pair=base&sort=name", matched + whole + 1)
+    expect_just_totals(f"{choosing(ids + [over])}&pair=base&sort=name")
+    assert call(f"/api/compare?{choosing(ids + [over])}")[0] == 200
+
+
+def check_largest_reply(filler):
+    """The first 100 rows have nearly all of the names. They share a base name, so a page shows them."""
+    names = [f"/{i:02}/{filler * 4_088}/log" for i in range(100)]
+    run_bytes = sum(counted(name) for name in names)
+    ids = [add_run(names) for _ in range(MAX_NAME_BYTES // run_bytes)]
+    expect_exact_limit(ids, run_bytes * len(ids), 100)
+
+
+def check_most_files():
+    """Nearly a million files come in twos, which differ only in the first of 190 folders."""
+    names = [f"{i % 2}/{'a/' * 190}{i // 2:018}" for i in range(99_990)]
+    ids = [add_run(names) for _ in range(10)]
+    expect_exact_limit(ids, 10 * sum(len(name) for name in names), 99_990)
+
+
+def check_most_runs():
+    ids = [add_run(f"/{run}/{'d' * 1_000}/f{i}" for i in range(100)) for run in range(3_000)]
+    expect_list(f"{choosing(ids)}&pair=base", 100)
+    expect_list(choosing(ids), 300_000)
+
+
+def check_two_runs():
+    """They're never refused for their names, though these count as nearly twice the limit."""
+    quotes = '"' * 4_080
+    ids = [add_run(f"/{run}/{i:05}/{quotes}/log" for i in range(16_000)) for run in range(2)]
+    expect_list(f"{choosing(ids)}&pair=base", 16_000)
+
+
+for check in [
+    check_sixty_large_runs,
+    lambda: check_largest_reply("d"),
+    lambda: check_largest_reply("\x01"),
+    lambda: check_largest_reply('"'),
+    check_most_files,
+    check_most_runs,
+    check_two_runs,
+]:
     with tempfile.TemporaryDirectory() as data:
         env = {**os.environ, "DATA": data, "STET_MEMORY": "4G"}
         server = subprocess.Popen([os.environ["PROGRAM"]], env=env, stdout=subprocess.PIPE,
