@@ -80,6 +80,11 @@ repeat. They're paired in the order of their full names: each run's first with t
 so on. That can pair the wrong files if a run lacks one of them, so check `paths`. The page shows the
 full names in those rows.
 
+**With `base` and more than two runs, the files' full names can take up to 400,000,000 bytes,** counted
+over the chosen runs, whether they match or not. A byte below 32, or one of `"&'<>\`, counts as six,
+since a reply may have to escape it. Past that the JSON gets 422, and the page has just the totals. Two
+runs are never refused for their names. A comparison at this limit can take over 1 GB of memory.
+
 Two runs of 100,000 files take about 0.15 s this way, or up to 1 s if their base names have over 64
 bytes. A million files take 1 to 3 s and up to 300 MB of memory.
 
@@ -164,8 +169,7 @@ Proved for every route and job, and also checked on every change to the data (sr
 - A deleted run stays due for cleaning up until all of its results are gone.
 
 **No proof says that a request gets its answer.** It may still panic, or run out of time or memory.
-Comparisons within the limit on files have failed with 500 or 507 when their names had about 4,000
-bytes (see REVIEWS.md). The proofs about stored data take the store's word for how its tables work.
+The proofs about stored data take the store's word for how its tables work.
 
 Checked at run time, on every change to the data, but not proved (src/state.stet):
 - The working copy of a trace has the upload's SHA-256, and stays as it is while the run waits.
@@ -183,6 +187,7 @@ Only tested:
 - That the controls and links keep the other choices, and what happens past 1,000,000 files.
 - That a list over two runs of 100,000 files comes within two seconds on an idle server, and doesn't
   hold up uploads.
+- That the largest comparisons which the limits allow get their answers from a server with 4 GB.
 - That a list of a million files gets its answer among 48 at once, and while large traces are analyzed.
 - Reading a trace's working copy back from the store, and downloading a trace.
 - That an accepted trace is kept and analyzed despite crashes, power failures and a full disk, with

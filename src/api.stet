@@ -10,6 +10,7 @@ import ./layout { Paging }
 import ./ranking
 import ./run_files
 import ./state { Run, Summary, database }
+import ./too_large
 import ./totals { Totals }
 
 pub fn add_routes(edit router: http.Router<()>) {
@@ -108,7 +109,12 @@ fn compare(_: Anyone, request: Request, chosen: Chosen, asked: Asked, paging: Pa
   database.read(request, state => {
     runs = chosen.runs(state)
     choices = asked.for_comparison(chosen.pair)
-    found = comparison.list(state, runs, choices, paging) else fail too_many_files()
+    found = match comparison.list(state, runs, choices, paging) {
+      :listed(listed) => listed
+      :declined(:files) => fail too_many_files()
+      :declined(:names) => fail names_too_long()
+    }
+
     http.json_of(200, ComparisonReply {
       runs: List.filled_by(runs.size, i => ComparedRunReply {
         id: runs[i].id,
@@ -132,6 +138,14 @@ fn too_many_files() -> error.Error {
     422,
     "At most {ranking.max_files} files can be searched, ranked or paired.",
     code: "too_many_files",
+  )
+}
+
+fn names_too_long() -> error.Error {
+  error.new(
+    422,
+    "To ignore the folders of more than two runs, their files' names can take at most {too_large.max_name_bytes} bytes.",
+    code: "names_too_long",
   )
 }
 

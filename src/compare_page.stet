@@ -10,6 +10,7 @@ import ./layout { Paging }
 import ./merge { AnalyzedRun }
 import ./ranking
 import ./state { State, Summary, database }
+import ./too_large
 
 pub fn add_routes(edit router: http.Router<()>) { router.read("GET /compare", compare) }
 
@@ -56,10 +57,18 @@ fn file_list(
   choices: Choices,
   paging: Paging,
 ) -> Html {
-  found = comparison.list(state, runs, choices, paging) else return """
-    <p>These runs have more than {ranking.max_files.with_commas()} files in all, which is too many to
-    pair, so only their totals are compared.</p>
-    """
+  found = match comparison.list(state, runs, choices, paging) {
+    :listed(listed) => listed
+    :declined(:files) => return """
+      <p>These runs have more than {ranking.max_files.with_commas()} files in all, which is too many to
+      pair, so only their totals are compared.</p>
+      """
+    :declined(:names) => return """
+      <p>These runs' file names take more than {too_large.max_name_bytes.with_commas()} bytes in all,
+      which is too many to pair while ignoring folders, so only their totals are compared.</p>
+      """
+  }
+
   if runs.all(run => run.summary.files == 0) {
     return "<p>These traces have no faults or windows.</p>"
   }

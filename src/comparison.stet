@@ -12,6 +12,7 @@ import ./pairing { Pair }
 import ./ranking
 import ./run_files { row_at }
 import ./state { State, Summary }
+import ./too_large { Excess }
 import ./totals { Totals }
 
 pub data Chosen is http.Query { run: List<Int> = [], pair: Pair? = none }
@@ -60,17 +61,22 @@ pub fn ComparedFile.paths(self, state: State, runs: [AnalyzedRun]) -> List<Text?
 // them.
 pub data ComparedFiles { matched: Size, subtotals: List<Summary>, files: List<ComparedFile> }
 
-// Returns none if the runs have too many files to pair, and fails with 404 if the page is past the
-// end.
-pub fn list(state: State, runs: [AnalyzedRun], choices: Choices, paging: Paging) -> ComparedFiles? {
-  claim if runs.sum(run => run.summary.files) <= 1_000_000 and succeeds { result is not none }
-  claim if succeeds and result is some(found) {
+pub type Outcome = listed(ComparedFiles) | declined(Excess)
+
+// Fails with 404 if the page is past the end.
+pub fn list(state: State, runs: [AnalyzedRun], choices: Choices, paging: Paging) -> Outcome {
+  claim match too_large.excess_in(state, runs, choices.pair) {
+    some(excess) => succeeds and result is :declined(reason) and reason == excess
+    none => if succeeds { result is :listed(_) }
+  }
+
+  claim if succeeds and result is :listed(found) {
     found.subtotals.size == runs.size and every i, run in runs {
       run_files.is_subtotal(found.subtotals[i], state, run.id, run.summary, choices)
     }
   }
 
-  claim if succeeds and result is some(found) and are_numbered_by_name(state, runs) {
+  claim if succeeds and result is :listed(found) and are_numbered_by_name(state, runs) {
     any keys: List<Key> {
       are_matching_keys(state, runs, choices, keys)
         and is_page(state, runs, keys, choices, paging, found)
@@ -83,7 +89,7 @@ pub fn list(state: State, runs: [AnalyzedRun], choices: Choices, paging: Paging)
     }
   }
 
-  if runs.sum(run => run.summary.files) > ranking.max_files { return none }
+  if too_large.excess(state, runs, choices.pair) is some(excess) { return :declined(excess) }
   figure = choices.figure()
   merged = merge.matching_files(state, runs, choices)
   groups = group_into_rows(merged)
@@ -137,7 +143,7 @@ pub fn list(state: State, runs: [AnalyzedRun], choices: Choices, paging: Paging)
   subtotals = runs.map(run => run_files.subtotal(state, run.id, run.summary, choices))
   found = ComparedFiles { matched: groups.size, subtotals, files }
   prove if is_valid { is_page(state, runs, keys, choices, paging, found) }
-  found
+  :listed(found)
 }
 
 // Where the files that share a row are in the merged list.

@@ -32,12 +32,12 @@ fn add_routes(edit router: http.Router<()>) {
   router.health("/healthz", () => true)
 }
 
-// A list is limited by its number of files, so one that's within that limit gets all the time that
-// it needs. It's made in `database.read`, which gives other requests their turns, and stops if the
-// caller leaves.
+// Lists have limits of their own, on files and on names, so one that's within those gets all the
+// time and memory that it needs. It's made in `database.read`, which gives other requests their
+// turns, and stops if the caller leaves.
 fn add_list_routes(edit router: http.Router<()>) {
   router.any_cpu(unhurried => {
-    unhurried.with(http.Options { time_limit: forever }, group => {
+    unhurried.with(http.Options { time_limit: forever, memory: system.no_limit }, group => {
       run_pages.add_routes(edit group)
       compare_page.add_routes(edit group)
       api.add_routes(edit group)
