@@ -1190,6 +1190,92 @@ test "rows that share a base name show their files' full names" {
   })
 }
 
+fn add_runs_of_logs() {
+  for trace in [
+    "1 /t1/x/log window 0 100\n1 /t1/y/log window 0 5",
+    "1 /t1/y/log window 0 5",
+    "1 /t2/a/y/log window 0 7\n1 /t2/b/y/log window 0 2\n1 /t2/x/log window 0 60",
+    "1 /t3/log window 0 1\n1 /t3/y/log window 0 6\n1 log window 0 3",
+    "1 /t4/z/log window 0 9",
+  ] {
+    add_run("logs", trace)
+  }
+}
+
+// Returns each row's paths with their wasted pages, and its change, as in "a/log 5, absent: -5".
+fn rows_of_logs(query: Str) -> List<Text> {
+  reply = json.parse(anonymous().get("/api/compare?pair=base&{query}").body)
+  rows = reply.at("files").items().map(file => {
+    expect file.at("name").text() == "log"
+    paths = file.at("paths").decode<List<Text?>>()
+    cells = List.filled_by(paths.size, run => {
+      totals = file.at("totals").item(run)
+      expect (paths[run] is none) == (totals.json() == "null")
+      if paths[run] is some(path) { "{path} {totals.at("wasted").int()}" } else { "absent" }
+    })
+
+    "{cells.join(", ")}: {file.at("change").int()}"
+  })
+
+  expect reply.at("matched").int() == rows.size
+  rows
+}
+
+test "a run that lacks one of two files with a base name has the other in its own row" {
+  with_server(() => {
+    add_runs_of_logs()
+    expect rows_of_logs("run=1&run=2")
+      == ["/t1/y/log 5, /t1/y/log 5: 0", "/t1/x/log 100, absent: -100"]
+
+    path = "/compare?run=1&run=2&pair=base"
+    found = anonymous().get("/api{path}")
+    expect found.int_at("runs.0.subtotal.wasted") == 105
+    expect found.int_at("runs.1.subtotal.wasted") == 5
+    expect text_of(path).contains(
+      "Subtotal of 2 matching 105 5 −100 log 5 /t1/y/log 5 /t1/y/log +0 log 100 /t1/x/log absent −100"
+    )
+
+    first_row = anonymous().get(path).body.split_text("<tr><td class='text'>").list()[1]
+    expect first_row.contains("'/runs/1/files/2'") and first_row.contains("'/runs/2/files/1'")
+  })
+}
+
+test "rows with one base name go in the order of their endings, which a search doesn't see" {
+  with_server(() => {
+    add_runs_of_logs()
+    by_name: List<Text> = [
+      "absent, /t2/a/y/log 7: 7",
+      "absent, /t2/b/y/log 2: 2",
+      "/t1/y/log 5, absent: -5",
+      "/t1/x/log 100, /t2/x/log 60: -40",
+    ]
+
+    expect rows_of_logs("run=1&run=3&sort=name") == by_name
+    expect rows_of_logs("run=1&run=3&sort=name&order=desc") == by_name.reversed()
+    expect rows_of_logs("run=1&run=3&sort=name&match=x").is_empty()
+  })
+}
+
+test "a file whose every ending is on another file too is paired by its whole name" {
+  with_server(() => {
+    add_runs_of_logs()
+    expect rows_of_logs("run=2&run=4")
+      == ["absent, log 3: 3", "absent, /t3/log 1: 1", "/t1/y/log 5, /t3/y/log 6: 1"]
+  })
+}
+
+test "any chosen run can keep two others' files apart" {
+  with_server(() => {
+    add_runs_of_logs()
+    expect rows_of_logs("run=2&run=5") == ["/t1/y/log 5, /t4/z/log 9: 4"]
+    expect rows_of_logs("run=1&run=2&run=5") == [
+      "absent, absent, /t4/z/log 9: 9",
+      "/t1/y/log 5, /t1/y/log 5, absent: -5",
+      "/t1/x/log 100, absent, absent: -100",
+    ]
+  })
+}
+
 fn expect_figures(totals: json.Node, files: [DrawnFile]) {
   for figure in figure_names + ["files"] {
     expect totals.at(figure).opt_float() == list_model.value_of(files, figure)

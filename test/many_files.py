@@ -102,6 +102,20 @@ def check_two_large_runs_in_different_folders():
     expect_uploads_beside(f"/compare?run={a}&run={b}&match=table&pair=base")
 
 
+def check_two_large_runs_with_one_base_name():
+    """The second run lacks the first file."""
+    a = add_run({f"/t1/{i}/log": 8 for i in range(1, 100_001)})
+    b = add_run({f"/t2/{i}/log": 8 for i in range(2, 100_001)})
+    compared = f"/api/compare?run={a}&run={b}&pair=base"
+    found = json.loads(within_two_seconds(f"{compared}&order=asc"))
+    assert found["matched"] == 100_000 and set(names(found)) == {"log"}
+    assert [(file["paths"], file["change"]) for file in found["files"][:2]] == [
+        (["/t1/1/log", None], -8), (["/t1/10/log", "/t2/10/log"], 0)]
+
+    # The second row has the least of the other changes, and this one has the greatest.
+    assert get_json(f"{compared}&order=desc")["files"][0]["change"] == 0
+
+
 def check_the_limit():
     files = {f"f{i:07}": 1 + i % 1_000 for i in range(MAX_FILES)}
     full, empty, single = add_run(files), add_run({}), add_run({"f": 1})
@@ -140,6 +154,7 @@ try:
     assert server.stdout.readline().startswith(b"ready")
     check_two_large_runs()
     check_two_large_runs_in_different_folders()
+    check_two_large_runs_with_one_base_name()
     check_the_limit()
 finally:
     server.kill()
