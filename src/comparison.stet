@@ -312,6 +312,30 @@ spec fn number_in(state: State, run: AnalyzedRun, pair: Pair, key: Key) -> Int? 
   none
 }
 
+// However files are paired, a row that has a file has it in every run with a file of that full
+// name.
+pub proof fn same_path_shares_a_row(
+  state: State,
+  runs: [AnalyzedRun],
+  pair: Pair,
+  key: Key,
+  file: ComparedFile,
+) {
+  require are_numbered_by_name(state, runs), has_own_figures(state, runs, pair, key, file)
+  claim every column, run in runs {
+    every other_column, other in runs {
+      every number in 1..=other.summary.files {
+        if file.in_runs[column] is some(it)
+            and row_at(state, run.id, it.number).name == row_at(state, other.id, number).name {
+          file.in_runs[other_column]?.number == number
+        }
+      }
+    }
+  }
+
+  merge.keys_are_distinct(state, runs, pair)
+}
+
 // No change in a count goes missing, or is counted twice: those in the whole list add up to the
 // change between the subtotals.
 pub proof fn changes_add_up(

@@ -7,13 +7,17 @@ import random
 pub data DrawnFile { name: Text, windows: Int, length: Int, hits: Int, misses: Int }
 pub data DrawnRun { files: List<DrawnFile> }
 
+pub const letters: List<Text> = ["a", "B", "é", "/"]
+
+// These make deep names, with folders that end alike, even inside a character, and that sort on
+// either side of a slash.
+pub const folders: List<Text> = ["a/", "a/", "-a/", "é/", "©/", "/", "a", "log"]
+
 // The names overlap between runs and begin with each other, and the counts are small, so many tie.
-pub fn draw_run(edit rng: random.Rng) -> DrawnRun {
+pub fn draw_run(edit rng: random.Rng, pieces: [Text] = letters) -> DrawnRun {
   var names = Set<Text>()
   for _ in 0..[0, 3, 30, 300][rng.below(4)] {
-    names.add(
-      List.filled_by(1 + rng.below(5), _ => copy ["a", "B", "é", "/"][rng.below(4)]).join("")
-    )
+    names.add(List.filled_by(1 + rng.below(5), _ => copy pieces[rng.below(pieces.size)]).join(""))
   }
 
   DrawnRun {
@@ -89,27 +93,47 @@ pub fn DrawnRun.matching_by_base(self, search: Str) -> List<DrawnFile> {
   @files.filter(file => base_name(file.name).contains(search))
 }
 
-// The whole comparison, ignoring folders. A base name has as many rows as any run has files with
-// it.
+// From the base name to the whole name.
+fn endings(path: Str) -> List<Text> {
+  if path.ends_with("/") { return [path] }
+  parts = path.split('/').list()
+  List.filled_by(parts.size, i => parts.last_items(i + 1).join("/"))
+}
+
+// The whole comparison, ignoring folders.
 pub fn plain_list_by_base(
   runs: [DrawnRun],
   search: Str,
   sort: Str,
   is_descending: Bool,
 ) -> List<Row> {
-  figure = if sort == "name" { "wasted" } else { sort }
-  paths = runs.map(run => run.matching_by_base(search).map(file => copy file.name).sorted())
-  by_base = paths.map(in_run => in_run.group_by(path => base_name(path)))
-  var rows = List<Row>()
-  for name in Set.of(by_base.flat_map(in_run => in_run.keys())).keys().sorted() {
-    namesakes = by_base.map(in_run => copy (in_run.get(name) else List<Text>()))
-    for i in 0..(namesakes.map(in_run => in_run.size).max() else 0) {
-      paired = namesakes.map<Text?>(in_run => in_run.get(i))
-      values =
-        List.filled_by(runs.size, run => value_of(runs[run].named(paired[run] else ""), figure))
-      rows.push(Row { name, value: change_in(values), paths: paired })
+  var on_two_files = Set<Text>()
+  for run in runs {
+    var seen = Set<Text>()
+    for ending in run.files.flat_map(file => endings(file.name)) {
+      if seen.has(ending) { on_two_files.add(ending) }
+      seen.add(ending)
     }
   }
+
+  var paths_by_ending = Map<Text, List<Text?>>()
+  for column, run in runs {
+    for file in run.matching_by_base(search) {
+      own = endings(file.name)
+      ending = own.first_where(it => not on_two_files.has(it)) else file.name
+      paths_by_ending.get_or_insert(ending, List<Text?>.filled(runs.size, none))[column] = file.name
+    }
+  }
+
+  figure = if sort == "name" { "wasted" } else { sort }
+  rows = paths_by_ending.keys()
+    .sorted_by(ending => (base_name(ending), copy ending))
+    .map(ending => {
+      paths = paths_by_ending.get(ending) else panic("it's a key")
+      values =
+        List.filled_by(runs.size, run => value_of(runs[run].named(paths[run] else ""), figure))
+      Row { name: base_name(ending), value: change_in(values), paths }
+    })
 
   in_order(rows, sort, is_descending)
 }

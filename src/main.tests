@@ -1390,9 +1390,18 @@ fn expect_comparison_by_base(path: Str, runs: [DrawnRun], search: Str, rows: [li
     }
   }
 
+  // However the files are paired, each is beside itself in every run that has it.
+  for row in found {
+    for full_name in row.paths.filter_map(it => copy it) {
+      for i, run in runs {
+        expect run.named(full_name).is_empty() or row.paths[i] == full_name
+      }
+    }
+  }
+
   expect found == rows
 
-  // However the files are paired, none may be lost or listed twice.
+  // Nor may any be lost or listed twice.
   for i, run in runs {
     expect found.filter_map(row => copy row.paths[i]).sorted()
       == run.matching_by_base(search).map(file => copy file.name).sorted()
@@ -1406,7 +1415,8 @@ test "paging through a comparison by base name gives what a plain reading of the
   set_time_limit(120s)
   with_server(() => {
     var rng = random.new(seed)
-    runs = List.filled_by(count, _ => list_model.draw_run(edit rng))
+    pieces = if rng.below(2) == 0 { list_model.letters } else { list_model.folders }
+    runs = List.filled_by(count, _ => list_model.draw_run(edit rng, pieces))
     for run in runs { add_run("drawn", run.trace()) }
 
     chosen = List.filled_by(count, i => "run={count - i}").join("&")
