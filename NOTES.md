@@ -1,13 +1,7 @@
 # Notes
 
 ## Open questions about the spec
-- **When folders are ignored, what if one run has several files with the same base name,** such as
-  x/log and y/log? The ticket gives a base name one row, with one file from each run. Dropping a file
-  or adding them together would break rule 7 or 8. So each keeps a row of its own, named by the base
-  name. In the order of their full names, each run's first is paired with the others' first, its
-  second with their second, and so on. That's right if the runs have the same tree in different
-  folders. But if a run lacks x/log, its y/log is set beside the others' x/log, so the page shows the
-  full names in these rows. Would you rather have such files left unpaired?
+There are none.
 
 ## Rules that must always hold
 1. A fault is credited to at most one window: the latest one in its file that covers its page and
@@ -24,12 +18,15 @@
    subtotals' change, and with no search to the whole runs' change.
 9. Unless I ask to ignore folders, every list goes by the files' full names, and `pair` changes
    nothing in its answer. A run's own pages and JSON never look at `pair`.
+10. In a comparison, files with the same full name always share a row.
+11. A list within README.md's limits never fails for being too much work.
 
 ## Other rules
 - A page number is below 2^62, a window has 1 to 2^32 pages, a time is below 2^64 with no sign, and
   a file's name is UTF-8 of up to 4,096 bytes. Numbers are decimal.
 - Files are told apart by their exact names, and numbered in byte order. Windows and faults are
   listed by time and then by line, 100 to a page.
+- A carriage return alone isn't a line break, so a trace that's one comment and a final CR is refused.
 - A window with the same time as a fault wasn't issued before it, whatever the order of their lines.
   Of two windows with the same time, the one on the later line is the latest.
 - A page is used at most once in each window. One that's prefetched again and then faults again is
@@ -50,8 +47,7 @@
 - In a comparison, a file that a run lacks counts as 0 there, or "n/a" for a rate. A change to or
   from "n/a" is "n/a".
 - When folders are ignored, the search, its subtotals, the order of names and ties all go by base
-  names. Rows with the same base name go in the order of their files' full names, which is reversed
-  only when names are sorted in descending order.
+  names.
 - On a page, a new search, figure or order, or a change to "Ignore folders", starts again from the
   first file. An order that I chose is kept when I choose another figure, and otherwise that figure
   gets its default order.

@@ -76,9 +76,18 @@ that, so a search doesn't see the folders. Each of the JSON's `files` also has `
 full name in each run, oldest first, or null where it's absent.
 
 **If one run has several files with the same base name, each gets a row of its own,** so `name` can
-repeat. They're paired in the order of their full names: each run's first with the others' first, and
-so on. That can pair the wrong files if a run lacks one of them, so check `paths`. The page shows the
-full names in those rows.
+repeat, and the page shows the full names in those rows. Files are paired like this:
+- A file's endings are its base name, then that with one more folder, and so on up to its whole name:
+  log, y/log, t1/y/log, /t1/y/log.
+- A file is paired by its shortest ending that no chosen run has on two files, or by its whole name if
+  there's none. Files share a row when that ending is the same, so those with the same full name
+  always do.
+- Rows with the same base name go in byte order of that ending, which is reversed only when names are
+  sorted in descending order.
+
+So /t1/y/log is paired with /t2/y/log, whether or not each run has x/log too. But **/t1/log and /t2/log
+stay apart if any chosen run has another log beside its own,** and adding a run to a comparison can
+split a row.
 
 **With `base` and more than two runs, the files' full names can take up to 400,000,000 bytes,** counted
 over the chosen runs, whether they match or not. A byte below 32, or one of `"&'<>\`, counts as six,
@@ -146,17 +155,18 @@ Proved about saving the results, which is done in batches (src/results.stet and 
 - No batch skips ahead, and saving doesn't report success until the run is analyzed or refused. That
   it never goes back, and so comes to an end, is only tested.
 
-Proved about the lists of files, in a run and in a comparison (src/ranking.stet, src/run_files.stet
-and src/comparison.stet):
+Proved about the lists of files, in a run and in a comparison (src/ranking.stet, src/run_files.stet,
+src/comparison.stet, src/endings.stet and src/too_large.stet):
 - Paging gives each matching file exactly once, in the order asked, with ties by name and "n/a" last.
-  Within the limit on files, only a `from` past the end is refused.
+  Within the limits, only a `from` past the end is refused.
 - Each listed file has its own saved figures and number.
 - A comparison's row has each run's file with that exact name, and says "absent" only for a run that
   has none. Rows are ranked by their change from the first run to the last.
-- If folders are ignored, searching, ordering and pairing go by base names instead, and a row's
-  `paths` are its files' full names. Where a run has several files with one base name, they're paired
-  in the order of their full names. **That needn't pair the same files,** and a row can then say
-  "absent" for a run that has the file in another row.
+- If folders are ignored, searching and ordering go by base names instead, and a row's `paths` are its
+  files' full names. Files share a row just when the rule above gives them the same ending, and rows
+  with one base name go in the order of those endings.
+- Either way, files with the same full name share a row.
+- A comparison is declined just when it's past the limit on files or on names.
 - A subtotal's counts are the sums over the matching files, and the files' changes in any count add
   up to the subtotals' change.
 

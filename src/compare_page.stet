@@ -84,7 +84,8 @@ fn file_list(
   repeats_note: Html = if found.files.any(file => file.is_name_repeated) {
     """
       <p class="note">Where a run has several files with the same base name, each has its own row.
-      They're paired in the order of their full names, which are shown so that you can check.</p>
+      They're paired by as many of their last folders as it takes to tell them apart. Their full names
+      are shown so that you can check.</p>
       """
   } else {
     ""

@@ -167,9 +167,10 @@ fn group_into_rows(merged: [MergedFile]) -> List<Group> {
   groups
 }
 
-// The rows that share a name are side by side, and their turns count up from 0.
+// The rows that share a name are side by side.
 fn is_name_repeated(merged: [MergedFile], group: Group) -> Bool {
-  merged[group.start].turn > 0 or (group.end < merged.size and merged[group.end].turn > 0)
+  not merged[group.start].starts_name
+    or (group.end < merged.size and not merged[group.end].starts_name)
 }
 
 // An absent file counts as one with no faults or windows, so its counts are 0 and its rates "n/a".
@@ -232,12 +233,12 @@ spec fn are_matching_keys(
 ) -> Bool {
   (every i, key in keys {
     key.name.contains(choices.search)
-      and (any run in runs { number_in(state, run, choices.pair, key) is not none })
+      and (any run in runs { number_in(state, runs, run, choices.pair, key) is not none })
       and every j in 0..i { is_before(keys[j], key) }
   })
     and every run in runs {
       every number in 1..=run.summary.files {
-        key = key_at(state, run.id, choices.pair, number)
+        key = key_at(state, runs, run.id, choices.pair, number)
         if key.name.contains(choices.search) { keys.has(key) }
       }
     }
@@ -274,9 +275,9 @@ spec fn has_own_figures(
 ) -> Bool {
   file.name == key.name and file.in_runs.size == runs.size and every column, run in runs {
     match file.in_runs[column] {
-      some(it) => number_in(state, run, pair, key) == it.number
-        and it.totals == totals_in(state, run, pair, key)
-      none => number_in(state, run, pair, key) is none
+      some(it) => number_in(state, runs, run, pair, key) == it.number
+        and it.totals == totals_in(state, runs, run, pair, key)
+      none => number_in(state, runs, run, pair, key) is none
     }
   }
 }
@@ -286,27 +287,42 @@ spec fn change_in(state: State, runs: [AnalyzedRun], choices: Choices, key: Key)
   newest = runs[runs.size - 1]
   figure = choices.figure()
   figures.change(
-    figure.amount(totals_in(state, oldest, choices.pair, key)),
-    figure.amount(totals_in(state, newest, choices.pair, key)),
+    figure.amount(totals_in(state, runs, oldest, choices.pair, key)),
+    figure.amount(totals_in(state, runs, newest, choices.pair, key)),
   )
 }
 
-spec fn totals_in(state: State, run: AnalyzedRun, pair: Pair, key: Key) -> Totals {
-  number = number_in(state, run, pair, key) else return Totals {}
+spec fn totals_in(
+  state: State,
+  runs: [AnalyzedRun],
+  run: AnalyzedRun,
+  pair: Pair,
+  key: Key,
+) -> Totals {
+  number = number_in(state, runs, run, pair, key) else return Totals {}
   row_at(state, run.id, number).totals
 }
 
 // The number of the run's file that has this key.
-spec fn number_in(state: State, run: AnalyzedRun, pair: Pair, key: Key) -> Int? {
+spec fn number_in(
+  state: State,
+  runs: [AnalyzedRun],
+  run: AnalyzedRun,
+  pair: Pair,
+  key: Key,
+) -> Int? {
   opaque
 
   claim match result {
-    some(number) => 1 <= number <= run.summary.files and key_at(state, run.id, pair, number) == key
-    none => every number in 1..=run.summary.files { key_at(state, run.id, pair, number) != key }
+    some(number) =>
+      1 <= number <= run.summary.files and key_at(state, runs, run.id, pair, number) == key
+    none => every number in 1..=run.summary.files {
+      key_at(state, runs, run.id, pair, number) != key
+    }
   }
 
   for number in 1..run.summary.files + 1 {
-    if key_at(state, run.id, pair, number) == key { return number }
+    if key_at(state, runs, run.id, pair, number) == key { return number }
   }
 
   none

@@ -1101,13 +1101,13 @@ fn add_runs_with_repeated_base_names() {
   )
 }
 
-test "a run's files with the same base name each keep a row, and are paired in order" {
+test "a run's files with the same base name each keep a row" {
   with_server(() => {
     add_runs_with_repeated_base_names()
     path = "/api/compare?run=1&run=2&pair=base"
     expect wasted_in_runs(path) == "log absent 40, log 1 11, log 2 12, Log absent 8, m 4 4"
     expect listed("{path}&sort=name&order=desc&match=log", "paths")
-      == `log [null,"log"], log ["/1/y/log","/2/y/log"], log ["/1/x/log","/2/x/log"]`
+      == `log ["/1/y/log","/2/y/log"], log ["/1/x/log","/2/x/log"], log [null,"log"]`
     found = anonymous().get("{path}&match=log")
     expect found.int_at("matched") == 3
     expect found.int_at("runs.0.subtotal.wasted") == 3
@@ -1119,7 +1119,7 @@ test "long base names are paired and ordered by all of their text" {
   with_server(() => {
     long = "n".repeat(each(63, 64, 4_000))
     add_run("old", "1 /a/{long}2 window 0 1\n1 /b/{long}1 window 0 2\n1 /c/{long} window 0 3")
-    add_run("new", "1 /d/{long}1 window 0 4\n1 /e/{long}1 window 0 5\n1 /f/o window 0 6")
+    add_run("new", "1 /d/b/{long}1 window 0 4\n1 /e/{long}1 window 0 5\n1 /f/o window 0 6")
     expect wasted_in_runs("/api/compare?run=1&run=2&pair=base&sort=name")
       == "{long} 3 absent, {long}1 2 4, {long}1 absent 5, {long}2 1 absent, o absent 6"
   })
@@ -1178,8 +1178,8 @@ test "rows that share a base name show their files' full names" {
     add_runs_with_repeated_base_names()
     path = "/compare?run=1&run=2&pair=base"
     expect text_of("{path}&sort=name").contains(
-      "Log absent 8 +8 log 1 /1/x/log 11 /2/x/log +10 log 2 /1/y/log 12 /2/y/log +10 "
-        + "log absent 40 log +40 m 4 4 +0 Where a run has several files with the same base name"
+      "Log absent 8 +8 log absent 40 log +40 log 1 /1/x/log 11 /2/x/log +10 "
+        + "log 2 /1/y/log 12 /2/y/log +10 m 4 4 +0 Where a run has several files with the same base name"
     )
 
     expect link_on(path, "2") == "/runs/1/files/3" and link_on(path, "12") == "/runs/2/files/4"

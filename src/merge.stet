@@ -1,5 +1,5 @@
-// Reads several runs' files as one list, in the order of their names. It holds one long name from
-// each run at a time, since a million names can take gigabytes.
+// Reads several runs' files as one list, in the order of their names. Unless folders are ignored,
+// it holds one name from each run at a time, since a million names can take gigabytes.
 import ./choices { Choices }
 import ./entries { Entry, Key, entry_at, is_before, key_at, number_at }
 import ./figures { Amount }
@@ -9,25 +9,27 @@ import ./state { State, Summary }
 
 pub data AnalyzedRun { id: Int, name: Text, summary: Summary }
 
-// `column` is its run's position among the runs, and `starts_row` is false if the file before it
-// has the same name and turn.
-pub data MergedFile { column: Size, number: Size, turn: Size, amount: Amount, starts_row: Bool }
+// `column` is its run's position among the runs. `starts_name` is false if the file before it has
+// the same name, and `starts_row` is false if it has the same ending too.
+pub data MergedFile {
+  column: Size,
+  number: Size,
+  amount: Amount,
+  starts_name: Bool,
+  starts_row: Bool,
+}
 
 // A run's first file that hasn't been merged. `at` of the run's files come before it.
 data Head { column: Size, at: Size, entry: Entry }
 
-// Returns the matching files, by name, then by turn and then by run.
+// Returns the matching files, by name, then by ending and then by run.
 pub fn matching_files(state: State, runs: [AnalyzedRun], choices: Choices) -> List<MergedFile> {
   claim every file in result { is_match(state, runs, choices, file) }
-  claim every column, run in runs { has_matches(state, run, column, choices, result) }
+  claim every column, run in runs { has_matches(state, runs, run, column, choices, result) }
   claim marks_rows(state, runs, choices.pair, result)
   claim if are_numbered_by_name(state, runs) { is_in_order(state, runs, choices.pair, result) }
 
-  sorted = runs.map(run => entries.presorted(state, run.id, run.summary.files, choices))
-  prove every column, run in runs {
-    entries.is_presorted(state, run.id, run.summary.files, choices, sorted[column])
-  }
-
+  sorted = entries.presorted(state, runs, choices)
   var walks = runs.map(run => state.files.all().under(run.id)), heads = Heap<Head>()
 
   // How many of each run's files have been merged or passed over.
@@ -42,12 +44,12 @@ pub fn matching_files(state: State, runs: [AnalyzedRun], choices: Choices) -> Li
     }
 
     if run.summary.files > 0 {
-      entry = entry_at(state, run.id, choices, sorted[column], edit walks[column], 0)
+      entry = entry_at(state, runs, column, choices, sorted[column], edit walks[column], 0)
       heads.push(Head { column, at: 0, entry }, comes_first)
     }
   }
 
-  var merged = List<MergedFile>(), last_name = ""
+  var merged = List<MergedFile>(), last_name = "", last_ending = ""
   loop {
     invariant walks.size == runs.size and every walk in walks { reads_files(walk, state) }
     invariant done.size == runs.size
@@ -64,6 +66,7 @@ pub fn matching_files(state: State, runs: [AnalyzedRun], choices: Choices) -> Li
       every at in 0..done[column] {
         is_accounted_for(
           state,
+          runs,
           run,
           column,
           choices,
@@ -75,7 +78,8 @@ pub fn matching_files(state: State, runs: [AnalyzedRun], choices: Choices) -> Li
 
     invariant marks_rows(state, runs, choices.pair, merged)
     invariant merged.size == 0
-      or last_name == key_of(state, runs, choices.pair, merged[merged.size - 1]).name
+      or Key { name: last_name, ending: last_ending.bytes }
+        == key_of(state, runs, choices.pair, merged[merged.size - 1])
     invariant if are_numbered_by_name(state, runs) {
       is_in_order(state, runs, choices.pair, merged)
     }
@@ -111,15 +115,17 @@ pub fn matching_files(state: State, runs: [AnalyzedRun], choices: Choices) -> Li
 
     spec done = done.with_item_at(column, at + 1)
     if at + 1 < runs[column].summary.files {
-      next = entry_at(state, runs[column].id, choices, sorted[column], edit walks[column], at + 1)
+      next = entry_at(state, runs, column, choices, sorted[column], edit walks[column], at + 1)
       heads.push(Head { column, at: at + 1, entry: next }, comes_first)
     }
 
-    Entry { number, name, turn, amount } = take entry
+    Entry { number, name, ending, amount } = take entry
     if name.contains(choices.search) {
-      starts_row = merged.last()?.turn != turn or name != last_name
-      merged.push(MergedFile { column, number, turn, amount, starts_row })
+      starts_name = merged.is_empty() or name != last_name
+      starts_row = starts_name or ending != last_ending
+      merged.push(MergedFile { column, number, amount, starts_name, starts_row })
       last_name = name
+      last_ending = ending
     }
   }
 
@@ -127,8 +133,9 @@ pub fn matching_files(state: State, runs: [AnalyzedRun], choices: Choices) -> Li
 }
 
 fn comes_first(a: Head, b: Head) -> Bool {
-  a.entry.name < b.entry.name
-    or (a.entry.name == b.entry.name and (a.entry.turn, a.column) < (b.entry.turn, b.column))
+  if a.entry.name != b.entry.name { return a.entry.name < b.entry.name }
+  if a.entry.ending != b.entry.ending { return a.entry.ending < b.entry.ending }
+  a.column < b.column
 }
 
 // No two files of one run can share a row.
@@ -137,11 +144,9 @@ pub proof fn keys_are_distinct(state: State, runs: [AnalyzedRun], pair: Pair) {
   claim every run in runs {
     every later in 1..=run.summary.files {
       every earlier in 1..later {
-        key_at(state, run.id, pair, earlier) != key_at(state, run.id, pair, later)
+        key_at(state, runs, run.id, pair, earlier) != key_at(state, runs, run.id, pair, later)
       }
     }
-  } by {
-    entries.turns_ascend(state, run.id, later)
   }
 }
 
@@ -157,8 +162,8 @@ pub spec fn are_numbered_by_name(state: State, runs: [AnalyzedRun]) -> Bool {
 }
 
 pub spec fn key_of(state: State, runs: [AnalyzedRun], pair: Pair, file: MergedFile) -> Key {
-  run = runs.get(file.column) else return Key { name: "", turn: 0 }
-  key_at(state, run.id, pair, file.number)
+  run = runs.get(file.column) else return Key { name: "", ending: [] }
+  key_at(state, runs, run.id, pair, file.number)
 }
 
 pub spec fn is_match(
@@ -168,35 +173,36 @@ pub spec fn is_match(
   file: MergedFile,
 ) -> Bool {
   run = runs.get(file.column) else return false
-  key = key_at(state, run.id, choices.pair, file.number)
+  key = key_at(state, runs, run.id, choices.pair, file.number)
   1 <= file.number <= run.summary.files
     and key.name.contains(choices.search)
-    and file.turn == key.turn
     and identical(file.amount, choices.figure().amount(row_at(state, run.id, file.number).totals))
 }
 
 // Whether `merged` has each of the run's files that matches.
 pub spec fn has_matches(
   state: State,
+  runs: [AnalyzedRun],
   run: AnalyzedRun,
   column: Int,
   choices: Choices,
   merged: [MergedFile],
 ) -> Bool {
   every number in 1..=run.summary.files {
-    is_accounted_for(state, run, column, choices, number, merged)
+    is_accounted_for(state, runs, run, column, choices, number, merged)
   }
 }
 
 spec fn is_accounted_for(
   state: State,
+  runs: [AnalyzedRun],
   run: AnalyzedRun,
   column: Int,
   choices: Choices,
   number: Int,
   merged: [MergedFile],
 ) -> Bool {
-  not key_at(state, run.id, choices.pair, number).name.contains(choices.search)
+  not key_at(state, runs, run.id, choices.pair, number).name.contains(choices.search)
     or any file in merged { file.column == column and file.number == number }
 }
 
@@ -246,5 +252,5 @@ spec fn is_head(
   done.get(head.column) == head.at
     and head.at < run.summary.files
     and head.entry.number == number_at(choices.pair, sorted.get(head.column) else [], head.at)
-    and entries.is_entry(state, run.id, choices, head.entry)
+    and entries.is_entry(state, runs, run.id, choices, head.entry)
 }

@@ -126,6 +126,22 @@ fn find_matches(state: State, run: Int, count: Size, choices: Choices) -> Matche
   Matches { numbers, amounts, subtotal: Summary { files: numbers.size, totals: sum } }
 }
 
+// The full names of the run's `count` files. They fit in memory, since they came from one trace.
+pub fn names(state: State, run: Int, count: Size) -> List<Text> {
+  claim result.size == count
+    and every at, name in result { name == row_at(state, run, at + 1).name }
+
+  var walk = state.files.all().under(run), found = List<Text>()
+  for number in 1..count + 1 {
+    invariant reads_files(walk, state) and found.size == number - 1
+    invariant every at, name in found { name == row_at(state, run, at + 1).name }
+
+    found.push(next_row(edit walk, (run, number)).name)
+  }
+
+  found
+}
+
 pub type Walk = store.Iter<FileKey, FileRow, store.OnDisk>
 
 // A walk is several times faster than looking up each key.

@@ -26,15 +26,15 @@ spec fn is_group(
   group.size > 0
     and (every i, file in group {
       file.column < runs.size
-        and number_in(state, runs[file.column], choices.pair, key) == file.number
+        and number_in(state, runs, runs[file.column], choices.pair, key) == file.number
         and identical(
           file.amount,
-          choices.figure().amount(totals_in(state, runs[file.column], choices.pair, key)),
+          choices.figure().amount(totals_in(state, runs, runs[file.column], choices.pair, key)),
         )
         and every j in 0..i { group[j].column < file.column }
     })
     and every column, run in runs {
-      number_in(state, run, choices.pair, key) is none
+      number_in(state, runs, run, choices.pair, key) is none
         or any file in group { file.column == column }
     }
 }
@@ -47,7 +47,7 @@ spec fn is_merged(
 ) -> Bool {
   are_numbered_by_name(state, runs)
     and (every file in merged { merge.is_match(state, runs, choices, file) })
-    and (every column, run in runs { merge.has_matches(state, run, column, choices, merged) })
+    and (every column, run in runs { merge.has_matches(state, runs, run, column, choices, merged) })
     and merge.marks_rows(state, runs, choices.pair, merged)
     and merge.is_in_order(state, runs, choices.pair, merged)
 }
@@ -79,7 +79,8 @@ proof fn groups_are_keys(
 
   prove every i, key in keys {
     key.name.contains(choices.search)
-      and number_in(state, runs[merged[groups[i].start].column], choices.pair, key) is not none
+      and number_in(state, runs, runs[merged[groups[i].start].column], choices.pair, key)
+        is not none
   }
 
   prove every i, key in keys {
@@ -148,7 +149,7 @@ proof fn group_is_whole(
 
   prove every file in files {
     file.column < runs.size
-      and number_in(state, runs[file.column], choices.pair, key) == file.number
+      and number_in(state, runs, runs[file.column], choices.pair, key) == file.number
   }
 
   prove every i, file in files {
@@ -156,7 +157,7 @@ proof fn group_is_whole(
   }
 
   prove every column, run in runs {
-    number_in(state, run, choices.pair, key) is none or any file in merged {
+    number_in(state, runs, run, choices.pair, key) is none or any file in merged {
       file.column == column and key_of(state, runs, choices.pair, file) == key
     }
   }
@@ -175,7 +176,7 @@ proof fn group_gives_change(
     change_in(state, runs, choices, key),
   )
 
-  prove group[0].column == 0 or number_in(state, runs[0], choices.pair, key) is none
+  prove group[0].column == 0 or number_in(state, runs, runs[0], choices.pair, key) is none
 }
 
 spec fn exact_count(figure: Figure, totals: Totals) -> Int {
@@ -206,7 +207,7 @@ proof fn keys_add_up(
     are_matching_keys(state, runs, choices, keys)
   require sums_matches(state, runs[column], choices, subtotal)
   claim keys.sum(
-    key => exact_count(choices.figure(), totals_in(state, runs[column], choices.pair, key))
+    key => exact_count(choices.figure(), totals_in(state, runs, runs[column], choices.pair, key))
   ) == exact_count(choices.figure(), subtotal.totals)
 
   run = runs[column]
@@ -224,8 +225,15 @@ proof fn figure_adds_up(state: State, run: Int, figure: Figure, numbers: [Int], 
 }
 
 // The figure of the file with this key, if it's among the run's first `count`.
-spec fn count_among(state: State, run: AnalyzedRun, choices: Choices, key: Key, count: Int) -> Int {
-  number = number_in(state, run, choices.pair, key) else return 0
+spec fn count_among(
+  state: State,
+  runs: [AnalyzedRun],
+  run: AnalyzedRun,
+  choices: Choices,
+  key: Key,
+  count: Int,
+) -> Int {
+  number = number_in(state, runs, run, choices.pair, key) else return 0
   if number <= count {
     exact_count(choices.figure(), row_at(state, run.id, number).totals)
   } else {
@@ -245,7 +253,7 @@ proof fn first_files_add_up(
     are_numbered_by_name(state, runs),
     are_matching_keys(state, runs, choices, keys)
   require 0 <= count <= runs[column].summary.files
-  claim keys.sum(key => count_among(state, runs[column], choices, key, count))
+  claim keys.sum(key => count_among(state, runs, runs[column], choices, key, count))
     == run_files.matching_numbers(state, runs[column].id, count, choices)
       .sum(number => exact_count(choices.figure(), row_at(state, runs[column].id, number).totals))
 
@@ -253,12 +261,12 @@ proof fn first_files_add_up(
   if count > 0 {
     first_files_add_up(state, runs, column, choices, keys, count - 1)
     merge.keys_are_distinct(state, runs, choices.pair)
-    last = key_at(state, run.id, choices.pair, count)
-    prove number_in(state, run, choices.pair, last) == count
+    last = key_at(state, runs, run.id, choices.pair, count)
+    prove number_in(state, runs, run, choices.pair, last) == count
     prove every key in keys {
       key == last
-        or count_among(state, run, choices, key, count)
-          == count_among(state, run, choices, key, count - 1)
+        or count_among(state, runs, run, choices, key, count)
+          == count_among(state, runs, run, choices, key, count - 1)
     }
 
     prove keys.has(last) == last.name.contains(choices.search)
@@ -266,8 +274,8 @@ proof fn first_files_add_up(
       sum_differs_at(
         keys,
         at,
-        key => count_among(state, run, choices, key, count),
-        key => count_among(state, run, choices, key, count - 1),
+        key => count_among(state, runs, run, choices, key, count),
+        key => count_among(state, runs, run, choices, key, count - 1),
       )
     }
   }
