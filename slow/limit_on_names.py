@@ -8,6 +8,7 @@ import tempfile
 import time
 import urllib.error
 import urllib.request
+from concurrent.futures import ThreadPoolExecutor
 
 MAX_NAME_BYTES = 400_000_000
 URL = f"http://127.0.0.1:{os.environ['PORT']}"
@@ -88,6 +89,12 @@ def check_largest_reply(filler):
     run_bytes = sum(counted(name) for name in names)
     ids = [add_run(names) for _ in range(MAX_NAME_BYTES // run_bytes)]
     expect_exact_limit(ids, run_bytes * len(ids), 100)
+
+    # Eight of them don't fit at once, which makes the server busy, and not the list too large.
+    for path in ["/api/compare", "/compare"]:
+        with ThreadPoolExecutor(8) as pool:
+            statuses = set(pool.map(lambda _: call(f"{path}?{choosing(ids)}&pair=base")[0], range(8)))
+        assert 200 in statuses and statuses <= {200, 503}, statuses
 
 
 def check_most_files():
