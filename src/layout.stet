@@ -26,7 +26,10 @@ pub fn respond(title: Str, trail: [Html], body: Html, status: u16 = 200) -> Resp
 }
 
 // Scripts get their errors as JSON, and people get a page.
-pub fn errors(request: Request, failure: error.Error) -> Response {
+pub fn errors(request: Request, raised: error.Error) -> Response {
+  // A read that's within our limits is never too large, so it's the server that's short of memory.
+  is_busy = request.method != "POST" and raised.server_kind() is :over_memory
+  failure = if is_busy { error.unavailable() } else { raised }
   if request.path.starts_with("/api/") { return http.coded_errors(request, failure) }
   respond("Error {failure.status}", [], "<p>{failure.public_message()}</p>", failure.status)
 }
