@@ -41,6 +41,7 @@ def choosing(ids):
 
 
 def expect_list(query, matched):
+    """Returns the seconds that its JSON took."""
     started = time.monotonic()
     status, reply = call(f"/api/compare?{query}")
     seconds = time.monotonic() - started
@@ -49,6 +50,7 @@ def expect_list(query, matched):
     status, page = call(f"/compare?{query}")
     assert status == 200 and f"Subtotal of {matched:,} matching".encode() in page, status
     print(f"{matched:,} rows: {len(reply):,} bytes of JSON in {seconds:.1f} s, {len(page):,} of HTML")
+    return seconds
 
 
 def expect_just_totals(query):
@@ -117,6 +119,12 @@ def check_two_runs():
     expect_list(f"{choosing(ids)}&pair=base", 16_000)
 
 
+def check_two_runs_of_deep_names():
+    """Each name has 300 endings that all the others have too."""
+    ids = [add_run(f"/{run}/{i * 7919 % 100_000}/{'a/' * 300}log" for i in range(100_000)) for run in range(2)]
+    assert expect_list(f"{choosing(ids)}&pair=base", 100_000) < 2
+
+
 for check in [
     check_sixty_large_runs,
     lambda: check_largest_reply("d"),
@@ -125,6 +133,7 @@ for check in [
     check_most_files,
     check_most_runs,
     check_two_runs,
+    check_two_runs_of_deep_names,
 ]:
     with tempfile.TemporaryDirectory() as data:
         env = {**os.environ, "DATA": data, "STET_MEMORY": "4G"}

@@ -32,7 +32,7 @@ pub fn find_shared(state: State, runs: [AnalyzedRun]) -> SharedEndings {
     found.append(shared_in_run(paths))
   }
 
-  found.sort()
+  found.sort_with((a, b) => is_less(a, b))
   found.dedup()
   SharedEndings { sorted: found }
 }
@@ -47,7 +47,7 @@ fn shared_in_run(paths: [Text]) -> List<List<u8>> {
   var sorted = paths.map(path => backward(path)), found = List<List<u8>>()
   spec unsorted = sorted
   prove unsorted == paths.map(path => backward_of(path))
-  sorted.sort()
+  sorted.sort_with((a, b) => is_less(a, b))
   for at in 1..sorted.size {
     invariant every prefix: List<u8> {
       if prefix.last() == '/' {
@@ -94,11 +94,19 @@ pub fn SharedEndings.pairing_ending(self, path: Str) -> Str {
 fn longest_match(sorted: [List<u8>], wanted: [u8]) -> Size {
   claim if is_ascending(sorted) { is_longest_match(sorted, wanted, result) }
 
-  at = sorted.partition_point(item => item[..] < wanted)
+  at = sorted.partition_point(item => is_less(item, wanted))
   before = if at > 0 { wanted.common_prefix(sorted[at - 1]).size } else { 0 }
   after = if at < sorted.size { wanted.common_prefix(sorted[at]).size } else { 0 }
   proof if is_ascending(sorted) { neighbors_match_best(sorted, wanted, at, before, after) }
   max(before, after)
+}
+
+// It's `<`, but faster where long names are nearly the same.
+fn is_less(a: [u8], b: [u8]) -> Bool {
+  claim result == a.less(b)
+
+  same = a.common_prefix(b).size
+  same < b.size and (same == a.size or a[same] < b[same])
 }
 
 // The last slash makes the whole name an ending like the others.

@@ -77,7 +77,7 @@ fn sort_by_key(edit entries: List<Entry>) {
   }
 
   spec unsorted = entries
-  entries.sort_with((a, b) => a.name < b.name or (a.name == b.name and a.ending < b.ending))
+  entries.sort_by(entry => (entry.name[..], entry.ending[..]))
 
   prove every number in 1..=entries.size {
     any entry in entries { entry.number == number }
