@@ -3,7 +3,7 @@
 import ./merge { AnalyzedRun }
 import ./pairing { Pair }
 import ./ranking
-import ./run_files { next_row, reads_files, row_at }
+import ./run_files { row_at }
 import ./state { State }
 
 // Ignoring folders keeps names in memory, and one reply can have all of them. Two runs need no
@@ -41,15 +41,7 @@ pub spec fn excess_in(state: State, runs: [AnalyzedRun], pair: Pair) -> Excess? 
 fn name_bytes(state: State, run: AnalyzedRun) -> Int {
   claim result == name_bytes_in(state, run)
 
-  var walk = state.files.all().under(run.id), total = 0
-  for number in 1..run.summary.files + 1 {
-    invariant reads_files(walk, state)
-    invariant total == range_list(1, number).sum(it => counted_size(row_at(state, run.id, it).name))
-
-    total += counted_size(next_row(edit walk, (run.id, number)).name)
-  }
-
-  total
+  run_files.names(state, run.id, run.summary.files).sum(name => counted_size(name))
 }
 
 spec fn name_bytes_in(state: State, run: AnalyzedRun) -> Int {

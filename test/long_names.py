@@ -4,6 +4,7 @@ import json
 import os
 import subprocess
 import time
+import urllib.error
 import urllib.request
 
 URL = os.environ["URL"]
@@ -50,12 +51,29 @@ def check_many_runs():
         assert file["paths"] == [f"{folder}/{file['name']}" for folder in folders]
 
 
+def check_the_limit():
+    """A quote counts as six bytes, so these two runs have 401,276,960. They're refused with a third."""
+    ids = [add_run({f"{i:04}" + '"' * 4_036: 8 for i in range(8_284)}) for _ in range(2)]
+    assert json.loads(call(f"/api/compare?{choosing(ids)}&pair=base"))["matched"] == 8_284
+
+    ids.append(add_run({}))
+    assert json.loads(call(f"/api/compare?{choosing(ids)}"))["matched"] == 8_284
+    try:
+        call(f"/api/compare?{choosing(ids)}&pair=base&match=none")
+        assert False, "it wasn't refused"
+    except urllib.error.HTTPError as refusal:
+        assert refusal.code == 422 and json.load(refusal)["error"] == "names_too_long"
+    page = call(f"/compare?{choosing(ids)}&pair=base")
+    assert "more than 400,000,000 bytes" in page and "66,272" in page and "Subtotal" not in page
+
+
 server = subprocess.Popen([os.environ["PROGRAM"]], env={**os.environ, "DATA": "data"},
                           stdout=subprocess.PIPE)
 try:
     assert server.stdout.readline().startswith(b"ready")
     check_large_runs()
     check_many_runs()
+    check_the_limit()
 finally:
     server.kill()
     server.wait()
