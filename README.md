@@ -54,12 +54,14 @@ end, gets 404, and a run that isn't analyzed gets 409.
 **One request can search, rank or pair up to 1,000,000 files,** counted over the chosen runs, whether
 they match or not. Past that the JSON gets 422, a run's page lists all of its files by name, and a
 comparison's has just the totals. A run of any size can be listed by name. Comparing two runs of
-100,000 files takes about 0.1 s, and a million files take about 0.5 s and 100 MB of memory.
+100,000 files takes about 0.1 s, and a million files take about 0.5 s and 100 MB of memory, or over
+5 s if their names have 4,000 bytes. An address can have 32 KB, which is room for over 3,000 runs.
 
-These times are for an idle server, where a list over two runs of 100,000 files comes within two
-seconds. On a busy one, a list within the limit takes as long as it needs. **A busy server may also
-answer 503, and then you should ask again.** That happens to under 1 in 100 lists of a million files
-while large traces are being analyzed.
+All of the times here are for an idle server, and so is the aim that a list over two runs of 100,000
+files comes within two seconds. On a busy server, a list within the limits takes as long as it needs,
+which can be 20 s or more while large traces are being analyzed. **A busy server may also answer 503,
+and then you should ask again.** That happens to up to 1 in 100 lists of a million files during such
+analyses, and when other requests have the memory that a list needs.
 
 ## Comparing runs that used different folders
 
@@ -92,10 +94,19 @@ split a row.
 **With `base` and more than two runs, the files' full names can take up to 400,000,000 bytes,** counted
 over the chosen runs, whether they match or not. A byte below 32, or one of `"&'<>\`, counts as six,
 since a reply may have to escape it. Past that the JSON gets 422, and the page has just the totals. Two
-runs are never refused for their names. A comparison at this limit can take over 1 GB of memory.
+runs are never refused for their names. A comparison at this limit can take over 1 GB of memory, so
+give the server 4 GB.
 
-Two runs of 100,000 files take about 0.15 s this way, or up to 1 s if their base names have over 64
-bytes. A million files take 1 to 3 s and up to 300 MB of memory.
+Ignoring folders takes longer:
+
+| Files | Names | Time | Memory |
+|-|-|-|-|
+| Two runs of 100,000 | Up to 100 bytes | 0.2 to 0.5 s | 60 MB |
+| Two runs of 100,000 | 600 bytes | About 1 s | 300 MB |
+| Two runs of 100,000 | 650 bytes, in twos that differ only in their first folder | 1.5 to 2.5 s | 300 MB |
+| A million | Short | 1 to 2 s | 200 MB |
+| A million | 72-byte base names | 2 to 3 s | 300 MB |
+| A million | 400 bytes | 4 to 7 s | 600 MB |
 
 ## Traces
 
@@ -163,10 +174,11 @@ src/comparison.stet, src/endings.stet and src/too_large.stet):
 - A comparison's row has each run's file with that exact name, and says "absent" only for a run that
   has none. Rows are ranked by their change from the first run to the last.
 - If folders are ignored, searching and ordering go by base names instead, and a row's `paths` are its
-  files' full names. Files share a row just when the rule above gives them the same ending, and rows
-  with one base name go in the order of those endings.
+  files' full names. Files with one base name share a row just when the rule above gives them the
+  same ending, and their rows go in the order of those endings.
 - Either way, files with the same full name share a row.
-- A comparison is declined just when it's past the limit on files or on names.
+- A comparison is declined just when it's past the limit on files or on names. How many bytes each
+  name counts for is only tested.
 - A subtotal's counts are the sums over the matching files, and the files' changes in any count add
   up to the subtotals' change.
 
@@ -194,11 +206,13 @@ Only tested:
   putting the runs oldest first, and working out a figure or a change from the counts. The JSON lists
   of drawn runs are paged through and compared with a plain reading of the rules.
 - That a page shows the full names in just the rows that share a base name.
-- That the controls and links keep the other choices, and what happens past 1,000,000 files.
+- That the controls and links keep the other choices, and what the pages and the JSON say past
+  either limit.
 - That a list over two runs of 100,000 files comes within two seconds on an idle server, and doesn't
   hold up uploads.
-- That the largest comparisons which the limits allow get their answers from a server with 4 GB.
-- That a list of a million files gets its answer among 48 at once, and while large traces are analyzed.
+- That a list within the limits never fails for being too much work. The largest comparisons of
+  several shapes are made on a server with 4 GB, and lists of a million files are made 48 at once, and
+  while large traces are analyzed.
 - Reading a trace's working copy back from the store, and downloading a trace.
 - That an accepted trace is kept and analyzed despite crashes, power failures and a full disk, with
   uploads and deletions at the same time, and at the largest size.

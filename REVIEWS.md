@@ -1,5 +1,8 @@
 # Reviews
 
+The three bugs below have been mended, and the owner has settled the questions. README.md says what
+holds today.
+
 ## 2027-01-07, at acde74b
 Two bugs, both in comparisons that are within README.md's limit but have very long file names. I saw
 no lost data, and no figure or order that breaks the rules.
