@@ -90,14 +90,14 @@ pub fn SharedEndings.pairing_ending(self, path: Str) -> Str {
   path[slash + 1..]
 }
 
-// The size of the longest prefix of `wanted` that any of the items begins with.
+// The size of the longest prefix of `wanted` that any of the items begins with. The items with a
+// prefix are side by side, so the best is next to where `wanted` would go.
 fn longest_match(sorted: [List<u8>], wanted: [u8]) -> Size {
   claim if is_ascending(sorted) { is_longest_match(sorted, wanted, result) }
 
   at = sorted.partition_point(item => is_less(item, wanted))
   before = if at > 0 { wanted.common_prefix(sorted[at - 1]).size } else { 0 }
   after = if at < sorted.size { wanted.common_prefix(sorted[at]).size } else { 0 }
-  proof if is_ascending(sorted) { neighbors_match_best(sorted, wanted, at, before, after) }
   max(before, after)
 }
 

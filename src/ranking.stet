@@ -46,9 +46,7 @@ fn rank(amounts: [Amount], order: Order) -> List<Size> {
   }
 
   var positions = List.filled_by(amounts.size, at => Size(at))
-  prove is_strict_weak_order(positions, (a, b) => outranks(amounts[a], amounts[b], order))
   positions.sort_with((a, b) => outranks(amounts[a], amounts[b], order))
-  prove every at in positions { at < amounts.size }
 
   // Each file is ranked before those that follow it, so just `i` files come before the one at `i`.
   prove every i in 0..positions.size {

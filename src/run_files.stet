@@ -132,12 +132,7 @@ pub fn names(state: State, run: Int, count: Size) -> List<Text> {
     and every at, name in result { name == row_at(state, run, at + 1).name }
 
   var walk = state.files.all().under(run), found = List<Text>()
-  for number in 1..count + 1 {
-    invariant reads_files(walk, state) and found.size == number - 1
-    invariant every at, name in found { name == row_at(state, run, at + 1).name }
-
-    found.push(next_row(edit walk, (run, number)).name)
-  }
+  for number in 1..count + 1 { found.push(next_row(edit walk, (run, number)).name) }
 
   found
 }

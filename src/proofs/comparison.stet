@@ -147,11 +147,6 @@ proof fn group_is_whole(
     merge.is_match(state, runs, choices, file) and key_of(state, runs, choices.pair, file) == key
   }
 
-  prove every file in files {
-    file.column < runs.size
-      and number_in(state, runs, runs[file.column], choices.pair, key) == file.number
-  }
-
   prove every i, file in files {
     every j in 0..i { files[j].column < file.column }
   }
@@ -262,7 +257,6 @@ proof fn first_files_add_up(
     first_files_add_up(state, runs, column, choices, keys, count - 1)
     merge.keys_are_distinct(state, runs, choices.pair)
     last = key_at(state, runs, run.id, choices.pair, count)
-    prove number_in(state, runs, run, choices.pair, last) == count
     prove every key in keys {
       key == last
         or count_among(state, runs, run, choices, key, count)

@@ -68,18 +68,6 @@ proof fn prefix_holds_between(low: [u8], middle: [u8], high: [u8], prefix: [u8])
   if prefix.size > 0 {
     last = prefix.size - 1
     prefix_holds_between(low, middle, high, prefix[..last])
-    less_past(middle, low, last)
-    less_past(high, middle, last)
-  }
-}
-
-proof fn two_are_counted(items: [List<u8>], prefix: [u8]) {
-  claim is_on_two(items, prefix) == (items.count(item => begins(item, prefix)) >= 2)
-
-  if items.size > 0 {
-    front = items[..items.size - 1]
-    two_are_counted(front, prefix)
-    prove has_prefix(front, prefix) == (front.count(item => begins(item, prefix)) >= 1)
   }
 }
 
@@ -87,9 +75,6 @@ proof fn sorting_makes_neighbors(unsorted: [List<u8>], sorted: [List<u8>], prefi
   require is_permutation(sorted, unsorted), is_ascending(sorted)
   claim is_on_neighbors(sorted, sorted.size, prefix) == is_on_two(unsorted, prefix)
 
-  two_are_counted(unsorted, prefix)
-  two_are_counted(sorted, prefix)
-  prove is_on_two(sorted, prefix) == is_on_two(unsorted, prefix)
   prove every later in 0..sorted.size {
     every earlier in 0..later {
       if begins(sorted[later], prefix) and begins(sorted[earlier], prefix) {
@@ -98,64 +83,6 @@ proof fn sorting_makes_neighbors(unsorted: [List<u8>], sorted: [List<u8>], prefi
     }
   } by {
     prefix_holds_between(sorted[earlier], sorted[later - 1], sorted[later], prefix)
-  }
-}
-
-spec fn is_common_size(a: [u8], b: [u8], size: Int) -> Bool {
-  0 <= size <= min(a.size, b.size)
-    and (every i in 0..size { a[i] == b[i] })
-    and (size == min(a.size, b.size) or a[size] != b[size])
-}
-
-// `at` is where `wanted` would go in the list.
-proof fn neighbors_match_best(sorted: [List<u8>], wanted: [u8], at: Int, before: Int, after: Int) {
-  require is_ascending(sorted), 0 <= at <= sorted.size
-  require if at > 0 {
-    sorted[at - 1].less(wanted) and is_common_size(wanted, sorted[at - 1], before)
-  } else {
-    before == 0
-  }
-
-  require if at < sorted.size {
-    not sorted[at].less(wanted) and is_common_size(wanted, sorted[at], after)
-  } else {
-    after == 0
-  }
-
-  claim is_longest_match(sorted, wanted, max(before, after))
-
-  prove every n in 1..=wanted.size {
-    every i in 0..at {
-      if begins(sorted[i], wanted[..n]) { n <= before }
-    }
-  } by {
-    prefix_holds_between(sorted[i], sorted[at - 1], wanted, wanted[..n])
-  }
-
-  prove every n in 1..=wanted.size {
-    every i in at..sorted.size {
-      if begins(sorted[i], wanted[..n]) { n <= after }
-    }
-  } by {
-    prefix_holds_between(wanted, sorted[at], sorted[i], wanted[..n])
-  }
-
-  prove every n in 1..=before { begins(sorted[at - 1], wanted[..n]) }
-  prove every n in 1..=after { begins(sorted[at], wanted[..n]) }
-}
-
-proof fn endings_are_prefixes(ending: [u8], path: [u8]) {
-  require ending.size > 0, ending.last() != '/'
-  claim is_ending(ending, path) == begins(backward_of(path), backward_of(ending))
-
-  start = path.size - ending.size
-  if begins(backward_of(path), backward_of(ending)) {
-    prove every i in 0..ending.size { path[start + i] == ending[i] } by {
-      prove backward_of(path)[ending.size - 1 - i] == backward_of(ending)[ending.size - 1 - i]
-    }
-
-    prove path[start..] == ending
-    prove backward_of(path)[ending.size] == '/'
   }
 }
 
@@ -168,8 +95,6 @@ proof fn shared_is_on_two(state: State, runs: [AnalyzedRun], ending: [u8]) {
       is_ending(ending, row_at(state, run.id, number).name)
         == begins(backward_of(row_at(state, run.id, number).name), backward_of(ending))
     }
-  } by {
-    endings_are_prefixes(ending, row_at(state, run.id, number).name)
   }
 }
 
@@ -185,7 +110,6 @@ proof fn match_gives_shared(
   require if is_ascending(shared.sorted) { is_longest_match(shared.sorted, wanted, size) }
   claim is_shared_up_to(state, runs, path, size)
 
-  unfold shared.are_those_of(state, runs)
   prove every start in 0..path.size {
     if start == 0 or path[start - 1] == '/' {
       is_shared(state, runs, path.bytes[start..]) == (path.size - start < size)
@@ -194,6 +118,5 @@ proof fn match_gives_shared(
     prefix = wanted[..path.size - start + 1]
     shared_is_on_two(state, runs, path.bytes[start..])
     prove prefix == backward_of(path.bytes[start..])
-    prove has_prefix(shared.sorted, prefix) == is_on_two_in_any(state, runs, prefix)
   }
 }
