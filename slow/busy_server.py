@@ -1,5 +1,5 @@
 #!/usr/bin/env python3
-"""Ranks and compares a million files through the built server, while it analyzes large traces."""
+"""Ranks and compares a million files through the built server, in a crowd and during large analyses."""
 import collections
 import json
 import os
@@ -44,6 +44,13 @@ def keep_asking(path, right_answer, last_run, deadline):
     return statuses
 
 
+def expect_answers_for_a_crowd(paths):
+    """Each list gets the answer that it gets alone, though a dozen callers ask for each at once."""
+    alone = [call(path) for path in paths]
+    with ThreadPoolExecutor(12 * len(paths)) as pool:
+        assert list(pool.map(call, paths * 12)) == alone * 12
+
+
 def check():
     deadline = time.monotonic() + 900
     a, b, c = upload("a", 1_000_000), upload("b", 500_000), upload("c", 500_000)
@@ -52,6 +59,8 @@ def check():
 
     paths = [f"/api/runs/{a}/files?sort=wasted", f"/runs/{a}?sort=wasted",
              f"/api/compare?run={b}&run={c}", f"/compare?run={b}&run={c}"]
+    expect_answers_for_a_crowd(paths)
+
     answers = {path: call(path) for path in paths}
     last_run = [upload("large", 1_500_000) for _ in range(6)][-1]
     with ThreadPoolExecutor(8) as pool:

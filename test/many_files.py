@@ -63,13 +63,6 @@ def expect_uploads_beside(path):
         assert len({page.result() for page in pages}) == 1
 
 
-def expect_answers_for_a_crowd(paths):
-    """Each list gets the answer that it gets alone, though a dozen callers ask for each at once."""
-    alone = [call(path) for path in paths]
-    with ThreadPoolExecutor(12 * len(paths)) as pool:
-        assert list(pool.map(call, paths * 12)) == alone * 12
-
-
 def check_two_large_runs():
     old = {f"/var/lib/database/table_{i}.ibd": 1 + i * 7 % 5_000 for i in range(100_000)}
     new = {f"/var/lib/database/table_{i}.ibd": 1 + i * 11 % 5_000 for i in range(20_000, 120_000)}
@@ -124,10 +117,6 @@ def check_the_limit():
     for path in [f"/api/runs/{full}/files?sort=wasted", compared, f"{compared}&pair=base"]:
         found = get_json(f"{path}&match=f")
         assert found["matched"] == MAX_FILES and names(found) == most_wasteful
-
-    expect_answers_for_a_crowd([
-        f"/api/runs/{full}/files?sort=wasted", f"/runs/{full}?sort=wasted",
-        f"/api/compare?run={full}&run={empty}", f"/compare?run={full}&run={empty}"])
 
     for pair in ["", "&pair=base"]:
         assert status_of(f"/api/compare?run={full}&run={single}{pair}") == 422
