@@ -1,24 +1,22 @@
 // These tests run the real server on a simulated network, disk and clock.
 import json
-import multipart
 import random
 import tasks
-import server/store
 import server/scenarios {
-  Reply, anonymous, becomes_true, checkpoint, count_files_containing, power_loss, start, wait,
-  main_host, set_disk_fault, TestClient,
+  anonymous, becomes_true, checkpoint, count_files_containing, power_loss, set_disk_fault, start,
+  wait,
 }
-import ./browsing { Visit }
+import ./scenes/browsing { Visit, link_on, text_of }
+import ./scenes/client { add_run, add_two_runs, delete, finished, post_form, upload }
+import ./scenes/disk { rows_after_power_loss, sample_rows }
+import ./scenes/json_lists { figure_names, listed, no_totals, pages_of }
 import ./list_model { DrawnFile, DrawnRun }
 import ./model { Event, PlainFile }
+import ./scenes/traces { first_trace, many_files, sample, sample_totals }
 
 with scenarios
 
 fn with_server(scenario: fn()) { scenarios.run(main, scenario) }
-
-fn upload(name: Str, trace: Str) -> Reply {
-  anonymous().post("/api/runs?name={name.percent_encode()}", trace, :text)
-}
 
 test "an accepted trace survives a power failure" {
   with_server(() => {
@@ -42,24 +40,6 @@ test "uploads at the same time get different ids" {
     ids = simulate(only: [], () => tasks.map_index(3, i => upload("run {i}", "").int_at("id")))
     expect ids.sorted() == [1, 2, 3]
   })
-}
-
-const sample = """
-  1 a.db window 0 4
-  2 a.db fault 0
-  3 a.db fault 0
-  4 a.db fault 1
-  5 a.db fault 9
-  6 b.db window 0 6
-  """
-
-const sample_totals = `{"files":2,"faults":4,"credited":3,"uncredited":1,"hit_rate":0.75,`
-  + `"windows":2,"unused_windows":1,"prefetched":10,"used":2,"wasted":8,"use_rate":0.2}`
-
-// Waits for the run's analysis to end, and returns its JSON.
-fn finished(id: Int) -> Reply {
-  expect becomes_true(10m, () => anonymous().get("/api/runs/{id}").text_at("status") != "waiting")
-  anonymous().get("/api/runs/{id}")
 }
 
 test "a trace is analyzed in the background" {
@@ -136,21 +116,6 @@ test "an analysis that's stopped once, at any point, is tried again" {
   })
 }
 
-// Uploads a trace, and waits for its analysis to end.
-fn add_run(name: Str, trace: Str) { _ = finished(upload(name, trace).int_at("id")) }
-
-// Returns a page's text, with one space in place of each run of tags and white space.
-fn text_of(path: Str) -> Text {
-  reply = anonymous().get(path)
-  expect reply.status() == 200
-  reply.body.split('<')
-    .map(part => copy (part.cut('>').1 else ""))
-    .join(" ")
-    .words()
-    .list()
-    .join(" ")
-}
-
 test "the list has each run's rates or its status, newest first" {
   with_server(() => {
     expect text_of("/").contains("There are no runs.")
@@ -224,14 +189,6 @@ test "a run's files come a page at a time" {
     expect anonymous().get("/runs/1?from=102").status() == 404
     expect anonymous().get("/runs/1?from=0").status() == 400
   })
-}
-
-// Returns where the page's link with this text leads.
-fn link_on(path: Str, text: Str) -> Text {
-  body = anonymous().get(path).body
-  (before, rest) = body.cut_text("'>{text}</a>")
-  expect rest is not none
-  copy (before.cut_last('\'').1 else "")
 }
 
 test "the links between pages skip no row" {
@@ -392,11 +349,6 @@ test "the names of runs and files are shown as text" {
   })
 }
 
-fn post_form(parts: [multipart.Part], client: TestClient = anonymous()) -> Reply {
-  form = multipart.encode(parts)
-  client.with_header("content-type", form.content_type).call_with_bytes("POST", "/runs", form.body)
-}
-
 test "the form's upload leads to the run, which is named after its file unless it has a name" {
   with_server(() => {
     (typed, name) = each(("", "nightly.trace"), (" tuned ", "tuned"))
@@ -448,38 +400,6 @@ test "a comparison needs two runs that have been analyzed" {
     expect anonymous().get("/compare?run=1&run=2").status() == 409
     expect anonymous().get("/compare?run=1&run=3").status() == 404
   })
-}
-
-fn delete(id: Int) -> Reply { anonymous().post("/runs/{id}/delete", "", :form) }
-
-data RowCounts {
-  inbox: Int = 0,
-  files: Int = 0,
-  windows: Int = 0,
-  faults: Int = 0,
-  sweeps: Int = 0,
-}
-
-// The rows of one analyzed `sample`.
-const sample_rows = RowCounts { files: 2, windows: 2, faults: 4 }
-
-// Cuts the power, counts all runs' rows on the disk, and then starts the server again.
-fn rows_after_power_loss() -> RowCounts {
-  power_loss()
-  counts = main_host().run_function(() => {
-    with saved_state.Store = saved_state_disk.open_in(database, "data") {
-      store.read_state(database.state(), state => RowCounts {
-        inbox: state.inbox.size(),
-        files: state.files.size(),
-        windows: state.windows.size(),
-        faults: state.faults.size(),
-        sweeps: state.sweeps.size(),
-      })
-    }
-  })
-
-  start([])
-  counts
 }
 
 test "a deleted run is gone, with its trace, and other runs stay" {
@@ -624,35 +544,6 @@ test "on any route, a key means its first upload for as long as that run exists"
   })
 }
 
-const first_trace = """
-  1 /db/a window 0 8
-  2 /db/a fault 0
-  3 /db/a fault 1
-  4 /db/a fault 1
-  1 /db/b window 0 4
-  2 /db/b fault 0
-  3 /db/b fault 9
-  1 /db/gone window 0 3
-  2 /log/x fault 5
-  """
-
-// From f001, which wastes 1 page, to f250, which wastes 250.
-fn many_files() -> Text {
-  List.filled_by(250, i => "1 f{(i + 1).zero_pad(3)} window 0 {i + 1}").join("\n")
-}
-
-// Returns each listed file's name and the JSON of its `field`, as in "a 1, b null".
-fn listed(path: Str, field: Str) -> Text {
-  reply = anonymous().get(path)
-  expect reply.status() == 200
-  List
-    .filled_by(
-      reply.int_at("files.size"),
-      i => "{reply.text_at("files.{i}.name")} {reply.json_at("files.{i}.{field}")}",
-    )
-    .join(", ")
-}
-
 test "a run's files are ranked, with ties by name and n/a last in either order" {
   with_server(() => {
     add_run("trace.txt", first_trace)
@@ -675,9 +566,6 @@ test "rates that a page would round alike don't tie" {
     expect listed("/api/runs/1/files?sort=use_rate", "number") == "b 2, a 1"
   })
 }
-
-const no_totals = `{"files":0,"faults":0,"credited":0,"uncredited":0,"hit_rate":null,`
-  + `"windows":0,"unused_windows":0,"prefetched":0,"used":0,"wasted":0,"use_rate":null}`
 
 test "a search has a subtotal, even if nothing matches" {
   with_server(() => {
@@ -810,11 +698,6 @@ test "each control on a run's page keeps the other choices" {
   })
 }
 
-const figure_names: List<Text> = [
-  "hit_rate", "faults", "credited", "uncredited", "use_rate", "prefetched", "used", "wasted",
-  "windows", "unused_windows",
-]
-
 const odd_text = `a &order=up+%41#"'<b>é`
 
 test "a search for odd text survives the form and the links" {
@@ -832,22 +715,6 @@ test "a search for odd text survives the form and the links" {
     expect text_of(visit.address).contains("Subtotal of 250 matching")
     expect not anonymous().get(visit.address).body.contains("<b>")
   })
-}
-
-const second_trace = """
-  1 /db/a window 0 4
-  2 /db/a fault 0
-  3 /db/a fault 1
-  1 /db/b window 0 16
-  2 /db/b fault 0
-  3 /db/b fault 9
-  1 /db/new window 0 2
-  1 /log/x window 5 1
-  2 /log/x fault 5
-  """
-
-fn add_two_runs() {
-  for trace in [first_trace, second_trace] { add_run("trace.txt", trace) }
 }
 
 test "files are compared by their change in waste, and the same after a restart" {
@@ -1280,19 +1147,6 @@ fn expect_figures(totals: json.Node, files: [DrawnFile]) {
   for figure in figure_names + ["files"] {
     expect totals.at(figure).opt_float() == list_model.value_of(files, figure)
   }
-}
-
-// Follows `next` from the first page to the last.
-fn pages_of(path: Str) -> List<json.Doc> {
-  var pages = List<json.Doc>(), from: Int? = 1
-  while from is some(first) {
-    page = json.parse(anonymous().get("{path}&from={first}").body)
-    from = page.at("next").opt_int()
-    expect from is none or (from == first + 100 and page.at("files").items().count() == 100)
-    pages.push(page)
-  }
-
-  pages
 }
 
 fn expect_run_list(path: Str, run: DrawnRun, search: Str, rows: [list_model.Row]) {

@@ -1,6 +1,26 @@
-// Uses a page's links and controls as a browser would, in a scenario.
+// Reads a page, and uses its links and controls, as a browser would.
 import html
 import server/scenarios { anonymous }
+
+// Returns a page's text, with one space in place of each run of tags and white space.
+pub fn text_of(path: Str) -> Text {
+  reply = anonymous().get(path)
+  expect reply.status() == 200
+  reply.body.split('<')
+    .map(part => copy (part.cut('>').1 else ""))
+    .join(" ")
+    .words()
+    .list()
+    .join(" ")
+}
+
+// Returns where the page's link with this text leads.
+pub fn link_on(path: Str, text: Str) -> Text {
+  body = anonymous().get(path).body
+  (before, rest) = body.cut_text("'>{text}</a>")
+  expect rest is not none
+  copy (before.cut_last('\'').1 else "")
+}
 
 pub data Visit { address: Text }
 
