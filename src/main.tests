@@ -1,120 +1,18 @@
-// These tests run the real server on a simulated network, disk and clock.
+// A scene runs the real server on a simulated network, disk and clock. Those about one subject are
+// in scenes/, with the helpers that they share.
 import json
 import random
-import tasks
-import server/scenarios {
-  anonymous, becomes_true, checkpoint, count_files_containing, power_loss, set_disk_fault, start,
-  wait,
-}
-import ./scenes/browsing { Visit, link_on, text_of }
-import ./scenes/client { add_run, add_two_runs, delete, finished, post_form, upload }
-import ./scenes/disk { rows_after_power_loss, sample_rows }
-import ./scenes/json_lists { figure_names, listed, no_totals, pages_of }
+import server/scenarios { anonymous, power_loss, start }
 import ./list_model { DrawnFile, DrawnRun }
 import ./model { Event, PlainFile }
-import ./scenes/traces { first_trace, many_files, sample, sample_totals }
+import ./scenes/browsing { Visit, link_on, text_of }
+import ./scenes/client { add_run, add_two_runs, finished, upload }
+import ./scenes/json_lists { figure_names, listed, no_totals, pages_of }
+import ./scenes/traces { first_trace, many_files, sample }
 
 with scenarios
 
-fn with_server(scenario: fn()) { scenarios.run(main, scenario) }
-
-test "an accepted trace survives a power failure" {
-  with_server(() => {
-    accepted = upload("first", "1 kept.db fault 0\n")
-    expect accepted.status() == 202 and accepted.int_at("id") == 1
-    power_loss()
-    start([])
-    expect anonymous().get("/runs/1/trace").body == "1 kept.db fault 0\n"
-    expect upload("second", "").int_at("id") == 2
-  })
-}
-
-test "a run needs a name" {
-  with_server(() => {
-    expect upload(each("", " ", "n".repeat(256)), "1 a fault 0").status() == 400
-  })
-}
-
-test "uploads at the same time get different ids" {
-  with_server(() => {
-    ids = simulate(only: [], () => tasks.map_index(3, i => upload("run {i}", "").int_at("id")))
-    expect ids.sorted() == [1, 2, 3]
-  })
-}
-
-test "a trace is analyzed in the background" {
-  with_server(() => {
-    expect anonymous().get("/api/runs/1").status() == 404
-    run = finished(upload("base line", sample).int_at("id"))
-    expect run.text_at("name") == "base line" and run.text_at("status") == "analyzed"
-    expect run.json_at("totals") == sample_totals
-  })
-}
-
-test "a trace with a bad line is refused whole" {
-  with_server(() => {
-    run = finished(upload("bad", "{sample}\n7 a.db fault x").int_at("id"))
-    expect run.text_at("status") == "refused" and run.int_at("bad_line.line") == 7
-    expect not run.contains("totals")
-  })
-}
-
-test "runs that are analyzed at the same time keep their own results" {
-  with_server(() => {
-    simulate(only: [], () => tasks.each_index(3, i => {
-      run = finished(upload("run {i}", "1 a fault 0\n".repeat(i)).int_at("id"))
-      expect run.int_at("totals.faults") == i
-    }))
-  })
-}
-
-test "a large trace is analyzed beside a small one, in several batches" {
-  with_server(() => {
-    padding = "#".repeat(1 << 20)
-    large =
-      upload("large", "{padding}\n0 a window 0 8\n{"1 a fault 3\n".repeat(5_001)}").int_at("id")
-    small = upload("small", sample).int_at("id")
-    expect finished(small).json_at("totals") == sample_totals
-    expect finished(large).int_at("totals.credited") == 5_001
-  })
-}
-
-test "whatever fails, an upload that's sent again makes one run, with all of its results" {
-  with_server(() => {
-    client = anonymous().with_header("idempotency-key", "key")
-    simulate(() => {
-      _ = client.post("/api/runs?name=run", sample, :text)
-      wait(1s)
-    })
-
-    expect client.post("/api/runs?name=run", sample, :text).int_at("id") == 1
-    expect finished(1).json_at("totals") == sample_totals
-    expect anonymous().get("/runs/1/trace").body == sample
-    expect anonymous().get("/api/runs/2").status() == 404
-    expect rows_after_power_loss() == sample_rows
-  })
-}
-
-test "an analysis that's stopped once, at any point, is tried again" {
-  with_server(() => {
-    since = checkpoint()
-    client = anonymous().with_header("idempotency-key", "key")
-    simulate(only: [:task_panic], () => {
-      _ = client.post("/api/runs?name=run", sample, :text)
-      wait(1s)
-    })
-
-    // The fault may have stopped the upload instead. If it never stops the analysis, the summary
-    // says that this `expect` wasn't reached.
-    if since.was_logged("the analysis of run 1 was stopped") {
-      expect finished(1).json_at("totals") == sample_totals
-    }
-
-    expect client.post("/api/runs?name=run", sample, :text).int_at("id") == 1
-    expect finished(1).json_at("totals") == sample_totals
-    expect rows_after_power_loss() == sample_rows
-  })
-}
+pub fn with_server(scenario: fn()) { scenarios.run(main, scenario) }
 
 test "the list has each run's rates or its status, newest first" {
   with_server(() => {
@@ -140,40 +38,6 @@ test "a run's page has its totals and each file's" {
         + "Used pages 2 Wasted pages 8 Windows 2 Unused windows 1"
     )
     expect text.contains("a.db 75.00% 4 1 50.00% 1 2 b.db n/a 0 0 0.00% 1 6")
-  })
-}
-
-test "a refused run's page says why" {
-  with_server(() => {
-    add_run("bad", "1 a fault 0\n2 a window 0 0")
-    expect text_of("/runs/1").contains("refused at line 2: its length must be")
-  })
-}
-
-test "a trace that lost its line breaks and begins with a comment is refused" {
-  with_server(() => {
-    joined = "# bench1 a window 0 82 a fault 0"
-    run = finished(upload("joined", joined).int_at("id"))
-    expect run.text_at("status") == "refused" and run.int_at("bad_line.line") == 1
-    problem = run.text_at("bad_line.problem")
-    expect problem.contains("line breaks may have been lost") and problem.contains("--data-binary")
-    expect text_of("/runs/1").contains("refused at line 1: {problem}.")
-    expect anonymous().get("/runs/1/trace").body == joined
-  })
-}
-
-test "any other trace can do without a last line break" {
-  with_server(() => {
-    for (trace, files, wasted) in [
-      ("# bench\n", 0, 0),
-      ("", 0, 0),
-      ("1 a window 0 8", 1, 8),
-      ("1 a window 0 8\n# end", 1, 8),
-    ] {
-      run = finished(upload("short", trace).int_at("id"))
-      expect run.text_at("status") == "analyzed"
-      expect run.int_at("totals.files") == files and run.int_at("totals.wasted") == wasted
-    }
   })
 }
 
@@ -213,20 +77,6 @@ test "the list of runs goes on to older ones, even if a run is added meanwhile" 
     rest = text_of(older)
     expect rest.count(" UTC") == 2 and rest.contains("run2.") and rest.contains("run1.")
     expect not rest.contains("Older runs")
-  })
-}
-
-test "a run waits through a full disk on a page that reloads, and then has all of its results" {
-  with_server(() => {
-    _ = upload("slow", "1 a fault 0\n".repeat(20_000))
-    set_disk_fault(:full)
-    wait(1h)
-    waiting = anonymous().get("/runs/1")
-    expect waiting.contains("being analyzed") and waiting.header("refresh") == "1"
-
-    set_disk_fault(:ok)
-    expect finished(1).int_at("totals.uncredited") == 20_000
-    expect not anonymous().get("/runs/1").contains("refresh")
   })
 }
 
@@ -349,35 +199,6 @@ test "the names of runs and files are shown as text" {
   })
 }
 
-test "the form's upload leads to the run, which is named after its file unless it has a name" {
-  with_server(() => {
-    (typed, name) = each(("", "nightly.trace"), (" tuned ", "tuned"))
-    reply = post_form([:file("trace", "nightly.trace", "", sample), :field("name", typed)])
-    expect reply.status() == 303 and reply.header("location") == "/runs/1"
-    run = finished(1)
-    expect run.text_at("name") == name and run.json_at("totals") == sample_totals
-  })
-}
-
-test "a form with no trace, or too long a name, makes no run" {
-  with_server(() => {
-    expect post_form([:field("name", "run")]).contains("Choose a trace")
-    long_name = "n".repeat(256)
-    expect post_form([:file("trace", "a", "", sample), :field("name", long_name)]).status() == 400
-    expect anonymous().get("/api/runs/1").status() == 404
-  })
-}
-
-test "a trace comes back byte for byte, even if it was refused" {
-  with_server(() => {
-    bytes = concat(["1 a fault 0\r\n", [0, 0xff]])
-    _ = post_form([:file("trace", "odd", "", bytes)])
-    expect finished(1).text_at("status") == "refused"
-    expect anonymous().get("/runs/1/trace").bytes() == bytes
-    expect anonymous().get("/runs/2/trace").status() == 404
-  })
-}
-
 test "runs are compared with the oldest" {
   with_server(() => {
     add_run("base", sample)
@@ -399,148 +220,6 @@ test "a comparison needs two runs that have been analyzed" {
     expect anonymous().get("/compare?run=1&run=1").status() == 400
     expect anonymous().get("/compare?run=1&run=2").status() == 409
     expect anonymous().get("/compare?run=1&run=3").status() == 404
-  })
-}
-
-test "a deleted run is gone, with its trace, and other runs stay" {
-  with_server(() => {
-    since = checkpoint()
-    add_run("old", "1 old.db fault 0")
-    add_run("kept", sample)
-    expect delete(1).status() == 303 and delete(1).status() == 404
-    for path in ["/runs/1", "/runs/1/trace", "/runs/1/files/1", "/api/runs/1"] {
-      expect anonymous().get(path).status() == 404
-    }
-
-    // The attachment goes at once, but the store's journal still has the inbox's copy.
-    expect becomes_true(1m, () => count_files_containing("1 old.db fault 0") == 1)
-    expect becomes_true(1m, () => since.was_logged("run 1 has no rows left"))
-    expect text_of("/runs/2/files/1/uncredited").ends_with("Line Time Page 5 5 9")
-    expect upload("new", "").int_at("id") == 3
-    wait(24h, jumps: 24)
-    expect count_files_containing("1 old.db fault 0") == 0
-    expect rows_after_power_loss() == sample_rows
-  })
-}
-
-test "a run that's deleted during its analysis stays deleted, and holds up no other" {
-  with_server(() => {
-    since = checkpoint()
-    simulate(only: [], () => {
-      _ = tasks.all(() => upload("doomed", sample), () => while delete(1).status() == 404 {})
-      add_run("next", sample)
-    })
-
-    expect anonymous().get("/api/runs/1").status() == 404
-    expect finished(2).json_at("totals") == sample_totals
-    expect becomes_true(1m, () => since.was_logged("run 1 has no rows left"))
-    expect not since.was_logged("results never change")
-    expect rows_after_power_loss() == sample_rows
-  })
-}
-
-test "whatever fails, a deleted run's rows are swept away, and no others" {
-  with_server(() => {
-    add_run("doomed", "1 a window 0 1\n2 a fault 0\n3 b fault 0")
-    add_run("kept", sample)
-    simulate(() => {
-      _ = delete(1)
-      wait(1s)
-    })
-
-    // The call may have been cut off before it deleted anything.
-    if anonymous().get("/api/runs/1").status() != 404 { expect delete(1).status() == 303 }
-    wait(1m)
-    expect finished(2).json_at("totals") == sample_totals
-    expect rows_after_power_loss() == sample_rows
-  })
-}
-
-test "an idempotency key makes one run, and can't be used for another trace" {
-  with_server(() => {
-    client = anonymous().with_header("idempotency-key", "key")
-    ids = simulate(
-      only: [],
-      () => tasks.map_index(2, _ => client.post("/api/runs?name=run", sample, :text).int_at("id")),
-    )
-    expect ids == [1, 1]
-    expect client.post("/api/runs?name=run", "", :text).status() == 409
-    expect client.post("/api/runs?name=other", sample, :text).status() == 409
-  })
-}
-
-test "a form that's sent again with its idempotency key makes one run" {
-  with_server(() => {
-    client = anonymous().with_header("idempotency-key", "key")
-    for _ in 0..2 {
-      expect post_form([:file("trace", "run", "", sample)], client).header("location") == "/runs/1"
-    }
-  })
-}
-
-test "an upload that's sent again gets its run, even if the disk has filled up since" {
-  with_server(() => {
-    client = anonymous().with_header("idempotency-key", "key")
-    _ = finished(client.post("/api/runs?name=run", sample, :text).int_at("id"))
-    set_disk_fault(:full)
-    expect upload("other", sample).status() == 507
-    again = client.post("/api/runs?name=run", sample, :text)
-    expect again.status() == 202 and again.int_at("id") == 1
-  })
-}
-
-type UploadRoute = api | form
-data Sending { key: Text? = "key", name: Text = "run", trace: Text = "1 a fault 0" }
-type Answer = run(Int) | refusal(Int)
-
-fn UploadRoute.send(self, sending: Sending) -> Answer {
-  client = match sending.key {
-    some(key) => anonymous().with_header("idempotency-key", key)
-    none => anonymous()
-  }
-
-  reply = match self {
-    :api => client.post("/api/runs?name={sending.name}", sending.trace, :text)
-    :form => post_form([:file("trace", sending.name, "", sending.trace)], client)
-  }
-
-  match reply.status() {
-    202 => :run(reply.int_at("id"))
-    303 => :run(reply.header("location").trim_prefix("/runs/").to_int() else panic("it has an id"))
-    else => :refusal(reply.status())
-  }
-}
-
-type Meanwhile = restart | full_disk | deletion
-
-test "on any route, a key means its first upload for as long as that run exists" {
-  with_server(() => {
-    expect each(UploadRoute.all).send(Sending {}) == :run(1)
-    _ = finished(1)
-
-    meanwhile = each(Meanwhile.all)
-    match meanwhile {
-      :restart => {
-        power_loss()
-        start([])
-      }
-      :full_disk => set_disk_fault(:full)
-      :deletion => expect delete(1).status() == 303
-    }
-
-    route = each(UploadRoute.all)
-    if meanwhile is :deletion {
-      expect route.send(Sending { name: "other" }) == :run(2)
-      return
-    }
-
-    expect route.send(Sending {}) == :run(1)
-    expect route.send(Sending { name: "other" }) == :refusal(409)
-    expect route.send(Sending { trace: "1 a fault 1" }) == :refusal(409)
-    for i, key in [some("other"), none, none] {
-      new: Answer = if meanwhile is :full_disk { :refusal(507) } else { :run(i + 2) }
-      expect route.send(Sending { key }) == new
-    }
   })
 }
 
@@ -1307,22 +986,5 @@ test "no change in a count goes missing from a comparison" (seed: u64) {
       runs = pages[0].at("runs")
       expect changes_add_up(pages, figure, runs.item(0).at("subtotal"), runs.item(2).at("subtotal"))
     }
-  })
-}
-
-test "a list that's read while its run is deleted is whole, or not found" {
-  with_server(() => {
-    add_two_runs()
-    path = each(
-      "/api/compare?run=1&run=2",
-      "/api/compare?run=1&run=2&pair=base",
-      "/api/runs/2/files?sort=wasted",
-    )
-    whole = anonymous().get(path).body
-    simulate(only: [], () => {
-      (reply, _, _) =
-        tasks.all(() => anonymous().get(path), () => delete(2), () => add_run("new", sample))
-      expect reply.status() == 404 or reply.body == whole
-    })
   })
 }
