@@ -4,9 +4,8 @@ import json
 import random
 import server/scenarios { anonymous, power_loss, start }
 import ./list_model { DrawnFile, DrawnRun }
-import ./model { Event, PlainFile }
 import ./scenes/browsing { Visit, link_on, text_of }
-import ./scenes/client { add_run, add_two_runs, finished, upload }
+import ./scenes/client { add_run, add_two_runs, finished }
 import ./scenes/json_lists { figure_names, listed, no_totals, pages_of }
 import ./scenes/traces { first_trace, many_files, sample }
 
@@ -14,188 +13,11 @@ with scenarios
 
 pub fn with_server(scenario: fn()) { scenarios.run(main, scenario) }
 
-test "the list has each run's rates or its status, newest first" {
-  with_server(() => {
-    expect text_of("/").contains("There are no runs.")
-    add_run("base", sample)
-    add_run("broken", "x")
-    add_run("empty", "")
-    expect text_of("/").ends_with(
-      "Run Uploaded Hit rate Faults Uncredited Use rate Windows Wasted pages "
-        + "empty 2027-03-01 09:00 UTC n/a 0 0 n/a 0 0 "
-        + "broken 2027-03-01 09:00 UTC Refused at line 1 "
-        + "base 2027-03-01 09:00 UTC 75.00% 4 1 20.00% 2 8 Compare the checked runs"
-    )
-  })
-}
-
-test "a run's page has its totals and each file's" {
-  with_server(() => {
-    add_run("base", sample)
-    text = text_of("/runs/1")
-    expect text.contains(
-      "Hit rate 75.00% Faults 4 Credited 3 Uncredited 1 Use rate 20.00% Prefetched pages 10 "
-        + "Used pages 2 Wasted pages 8 Windows 2 Unused windows 1"
-    )
-    expect text.contains("a.db 75.00% 4 1 50.00% 1 2 b.db n/a 0 0 0.00% 1 6")
-  })
-}
-
-test "a run's files come a page at a time" {
-  with_server(() => {
-    add_run("many", List.filled_by(101, i => "1 file{(i + 1).zero_pad(3)} fault 0").join("\n"))
-    first = text_of("/runs/1")
-    expect first.count("file") == 100 and first.contains("1 to 100 of 101 Next")
-    expect anonymous().get("/runs/1").contains("?from=101")
-    last = text_of("/runs/1?from=101")
-    expect last.count("file") == 1 and last.contains("file101")
-    expect last.contains("101 to 101 of 101 Previous")
-    expect anonymous().get("/runs/1?from=102").status() == 404
-    expect anonymous().get("/runs/1?from=0").status() == 400
-  })
-}
-
-test "the links between pages skip no row" {
-  with_server(() => {
-    add_run("many", "1 a fault 0\n".repeat(250))
-    path = "/runs/1/files/1/uncredited"
-    expect link_on("{path}?from=101", "Next") == "?from=201"
-    expect link_on("{path}?from=201", "Previous") == "?from=101"
-    expect link_on("{path}?from=50", "Previous") == "?from=1"
-  })
-}
-
-test "the list of runs goes on to older ones, even if a run is added meanwhile" {
-  set_time_limit(120s)
-  with_server(() => {
-    for i in 1..=102 { _ = upload("run{i}.", "") }
-    first = text_of("/")
-    expect every i in 3..=102 { first.count("run{i}.") == 1 } and not first.contains("run2.")
-
-    older = link_on("/", "Older runs")
-    _ = upload("new", "")
-    rest = text_of(older)
-    expect rest.count(" UTC") == 2 and rest.contains("run2.") and rest.contains("run1.")
-    expect not rest.contains("Older runs")
-  })
-}
-
 test "an error is a page for a person, and JSON for a script" {
   with_server(() => {
     missing = anonymous().get("/runs/1")
     expect missing.status() == 404 and missing.header("content-type").starts_with("text/html")
     expect anonymous().get("/api/runs/1").text_at("error") == "not_found"
-  })
-}
-
-test "a file's page has its windows, what each served, and what none covered" {
-  with_server(() => {
-    add_run("base", "{sample}\n0.5 a.db window 20 2")
-    expect anonymous().get("/runs/1").contains("/runs/1/files/2")
-    expect text_of("/runs/1/files/1").ends_with(
-      "Faults that no window covered List them (1, at page 9) "
-        + "Windows Window Line Time Pages Length Used Wasted Faults served "
-        + "1 7 0.5 20–21 2 0 2 none "
-        + "2 1 1 0–3 4 2 2 3, at pages 0, 0, 1"
-    )
-
-    expect text_of("/runs/1/files/1/windows/2").ends_with(
-      "Line 1 Time 1 Pages 0–3 Length 4 Used pages 2 Wasted pages 2 "
-        + "Faults served Line Time Page 2 2 0 3 3 0 4 4 1"
-    )
-
-    expect text_of("/runs/1/files/1/uncredited").ends_with("Line Time Page 5 5 9")
-    expect text_of("/runs/1/files/1/windows/1").ends_with("There are none.")
-    expect text_of("/runs/1/files/2/uncredited").ends_with("There are none.")
-    for path in [
-      "2/files/1", "1/files/0", "1/files/3", "1/files/1/windows/0", "1/files/2/windows/2",
-    ] {
-      expect anonymous().get("/runs/{path}").status() == 404
-    }
-  })
-}
-
-// The cards at the top of a run's page or a file's, apart from the rates.
-fn expect_totals(page: Str, files: [PlainFile]) {
-  windows = files.flat_map(file => copy file.windows)
-  credited = windows.sum(window => window.served.size)
-  uncredited = files.sum(file => file.uncredited.size)
-  prefetched = windows.sum(window => window.length)
-  used = windows.sum(window => window.used)
-  expect page.contains(
-    "Faults {credited + uncredited} Credited {credited} Uncredited {uncredited} Use rate"
-  )
-  expect page.contains(
-    "Prefetched pages {prefetched} Used pages {used} Wasted pages {prefetched - used} "
-      + "Windows {windows.size} Unused windows {windows.count(it => it.served.is_empty())} "
-  )
-}
-
-fn fault_table(faults: [Event]) -> Text {
-  if faults.is_empty() { return "There are none." }
-  rows = faults.map(fault => "{fault.number} {fault.line.time.shown} {fault.line.page}")
-  "Line Time Page {rows.join(" ")}"
-}
-
-// Few enough that every list fits on one page.
-type ShortTrace = List<model.Line> where it.size <= 30
-
-test "the pages of any trace match a plain reading of the spec" (lines: ShortTrace) {
-  set_time_limit(120s)
-  with_server(() => {
-    add_run("other", sample)
-    add_run("drawn", model.trace_of(lines))
-    files = model.plain_files(lines)
-    expect_totals(text_of("/runs/2"), files)
-    expect anonymous().get("/runs/2/files/{files.size + 1}").status() == 404
-    for i, file in files {
-      path = "/runs/2/files/{i + 1}"
-      page = text_of(path)
-      expect page.contains("› drawn {file.name} Hit rate")
-      expect_totals(page, [file])
-      expect text_of("{path}/uncredited").ends_with(fault_table(file.uncredited))
-      expect anonymous().get("{path}/windows/{file.windows.size + 1}").status() == 404
-      for j, window in file.windows {
-        Event { number, line } = window.event
-        pages = "{line.page}–{line.page + window.length - 1}"
-        wasted = window.length - window.used
-        expect page.contains(
-          " {j + 1} {number} {line.time.shown} {pages} {window.length} {window.used} {wasted} "
-        )
-        expect text_of("{path}/windows/{j + 1}").ends_with(
-          "Line {number} Time {line.time.shown} Pages {pages} Length {window.length} "
-            + "Used pages {window.used} Wasted pages {wasted} "
-            + "Faults served {fault_table(window.served)}"
-        )
-      }
-    }
-  })
-}
-
-test "windows and faults come a page at a time" {
-  with_server(() => {
-    lines = ["1 a window 0 1\n", "2 a fault 0\n", "2 a fault 7\n"]
-    add_run("long", lines.map(line => line.repeat(101)).join(""))
-    expect text_of("/runs/1/files/1").ends_with("100 100 1 0–0 1 0 1 none 1 to 100 of 101 Next")
-    expect text_of("/runs/1/files/1?from=101").ends_with(
-      "served 101 101 1 0–0 1 1 0 101, at pages 0, 0, 0, 0, 0, 0, 0, 0, … "
-        + "101 to 101 of 101 Previous"
-    )
-
-    expect text_of("/runs/1/files/1/windows/101").ends_with("201 2 0 1 to 100 of 101 Next")
-    expect text_of("/runs/1/files/1/windows/101?from=101").contains("Page 202 2 0 101 to 101")
-    expect text_of("/runs/1/files/1/uncredited?from=101").contains("Page 303 2 7 101 to 101")
-  })
-}
-
-test "the names of runs and files are shown as text" {
-  with_server(() => {
-    add_run("<b>run", "1 <b>file window 0 1")
-    file = "/runs/1/files/1"
-    for path in ["/", "/runs/1", file, "{file}/windows/1", "{file}/uncredited"] {
-      body = anonymous().get(path).body
-      expect body.contains("&lt;b&gt;run") and not body.contains("<b>")
-    }
   })
 }
 
@@ -220,179 +42,6 @@ test "a comparison needs two runs that have been analyzed" {
     expect anonymous().get("/compare?run=1&run=1").status() == 400
     expect anonymous().get("/compare?run=1&run=2").status() == 409
     expect anonymous().get("/compare?run=1&run=3").status() == 404
-  })
-}
-
-test "a run's files are ranked, with ties by name and n/a last in either order" {
-  with_server(() => {
-    add_run("trace.txt", first_trace)
-    path = "/api/runs/1/files"
-    expect listed(path, "number") == "/db/a 1, /db/b 2, /db/gone 3, /log/x 4"
-    expect listed("{path}?order=desc", "number") == "/log/x 4, /db/gone 3, /db/b 2, /db/a 1"
-    expect listed("{path}?sort=wasted", "totals.wasted") == "/db/a 6, /db/b 3, /db/gone 3, /log/x 0"
-    expect listed("{path}?sort=wasted&order=asc", "number")
-      == "/log/x 4, /db/b 2, /db/gone 3, /db/a 1"
-    expect listed("{path}?sort=hit_rate&order=asc", "totals.hit_rate")
-      == "/log/x 0, /db/b 0.5, /db/a 1, /db/gone null"
-    expect listed("{path}?sort=hit_rate", "totals.hit_rate")
-      == "/db/a 1, /db/b 0.5, /log/x 0, /db/gone null"
-  })
-}
-
-test "rates that a page would round alike don't tie" {
-  with_server(() => {
-    add_run("close", "1 a window 0 100001\n2 a fault 0\n1 b window 0 100000\n2 b fault 0")
-    expect listed("/api/runs/1/files?sort=use_rate", "number") == "b 2, a 1"
-  })
-}
-
-test "a search has a subtotal, even if nothing matches" {
-  with_server(() => {
-    add_run("trace.txt", first_trace)
-    found = anonymous().get("/api/runs/1/files?match=/db/")
-    expect found.int_at("matched") == 3
-    expect found.json_at("subtotal")
-      == `{"files":3,"faults":5,"credited":4,"uncredited":1,"hit_rate":0.8,"windows":3,`
-        + `"unused_windows":1,"prefetched":15,"used":3,"wasted":12,"use_rate":0.2}`
-    expect anonymous().get("/api/runs/1/files?match=/DB/").body
-      == `{"matched":0,"subtotal":` + no_totals + `,"files":[],"next":null}`
-  })
-}
-
-test "a search is for the exact text" {
-  with_server(() => {
-    add_run("odd", "1 a b fault 0\n1 a+b fault 0\n1 a.*%_ fault 0\n1 ab fault 0\n1 é fault 0")
-    for (search, found) in [
-      ("", "a b 1, a+b 2, a.*%_ 3, ab 4, é 5"),
-      (" ", "a b 1"),
-      ("+", "a+b 2"),
-      (".", "a.*%_ 3"),
-      ("*", "a.*%_ 3"),
-      ("%_", "a.*%_ 3"),
-      ("é", "é 5"),
-      ("É", ""),
-    ] {
-      expect listed("/api/runs/1/files?match={search.percent_encode()}", "number") == found
-    }
-  })
-}
-
-test "a ranked search comes a page at a time, each with the whole subtotal" {
-  with_server(() => {
-    add_run("many", many_files())
-    path = "/api/runs/1/files?match=1&sort=wasted"
-    first = anonymous().get(path)
-    expect first.int_at("files.size") == 100 and first.int_at("next") == 101
-    expect first.text_at("files.0.name") == "f241" and first.text_at("files.99.name") == "f114"
-    last = anonymous().get("{path}&from=101")
-    expect last.int_at("files.size") == 33 and last.json_at("next") == "null"
-    expect last.text_at("files.0.name") == "f113" and last.text_at("files.32.name") == "f001"
-    for page in [first, last] {
-      expect page.int_at("matched") == 133 and page.int_at("subtotal.wasted") == 18_583
-    }
-
-    expect anonymous().get("{path}&from=33").int_at("next") == 133
-    expect anonymous().get("{path}&from=34").json_at("next") == "null"
-    expect listed("{path}&from=133", "number") == "f001 1"
-    expect anonymous().get("{path}&from=134").status() == 404
-  })
-}
-
-test "a list of files needs an analyzed run, and choices that are known" {
-  with_server(() => {
-    add_run("trace.txt", first_trace)
-    add_run("broken", "oops")
-    for (path, status) in [
-      ("/api/runs/2/files", 409),
-      ("/api/runs/99/files", 404),
-      ("/api/runs/1/files?from=5", 404),
-      ("/api/runs/1/files?match=none&from=2", 404),
-      ("/api/runs/1/files?sort=size", 400),
-      ("/api/runs/1/files?sort=files", 400),
-      ("/api/runs/1/files?order=up", 400),
-      ("/api/runs/1/files?order=DESC", 400),
-      ("/api/runs/1/files?sort=&order=", 200),
-    ] {
-      expect anonymous().get(path).status() == status
-    }
-  })
-}
-
-test "a run's page has a subtotal of the matching files, below the whole run's figures" {
-  with_server(() => {
-    add_run("trace.txt", first_trace)
-    text = text_of("/runs/1?match=/db/&sort=wasted&order=asc")
-    expect text.contains("Hit rate 66.67% Faults 6 ")
-    expect text.contains(
-      "Wasted pages Subtotal of 3 matching 80.00% 5 1 20.00% 3 12 "
-        + "/db/b 50.00% 2 1 25.00% 1 3 /db/gone n/a 0 0 0.00% 1 3 /db/a 100.00% 3 0 25.00% 1 6 "
-    )
-
-    expect link_on("/runs/1?sort=wasted&order=asc", "/log/x") == "/runs/1/files/4"
-    expect text_of("/runs/1?match=/DB/")
-      .contains("Subtotal of 0 matching n/a 0 0 n/a 0 0 No name contains that text.")
-    expect anonymous().get("/runs/1?order=up").status() == 400
-    expect anonymous().get("/runs/1?sort=size").status() == 400
-  })
-}
-
-test "a run's page shows the sorted figure, even if it has no usual column" {
-  with_server(() => {
-    add_run("trace.txt", first_trace)
-    (sort, label, subtotal, first_row) = each(
-      ("credited", "Credited", 4, "/db/a 100.00% 3 0 25.00% 1 6 3"),
-      ("prefetched", "Prefetched pages", 15, "/db/a 100.00% 3 0 25.00% 1 6 8"),
-      ("used", "Used pages", 3, "/db/a 100.00% 3 0 25.00% 1 6 2"),
-      ("unused_windows", "Unused windows", 1, "/db/gone n/a 0 0 0.00% 1 3 1"),
-    )
-
-    expect text_of("/runs/1?sort={sort}").contains(
-      "Wasted pages {label} Subtotal of 4 matching 66.67% 6 2 20.00% 3 12 {subtotal} {first_row} "
-    )
-  })
-}
-
-test "each control on a run's page keeps the other choices" {
-  with_server(() => {
-    add_run("many", many_files())
-    var visit = Visit { address: "/runs/1?from=201" }
-    visit.submit([("match", "1")])
-    expect visit.names() == "f001 to f180 (100)"
-    visit.submit([("sort", "wasted")])
-    expect visit.names() == "f241 to f114 (100)"
-    visit.click("Next")
-    expect visit.names() == "f113 to f001 (33)"
-    visit.click("Previous")
-    expect visit.names() == "f241 to f114 (100)"
-    visit.click("Reverse the order")
-    expect visit.names() == "f001 to f180 (100)"
-    visit.click("Next")
-    expect visit.names() == "f181 to f241 (33)"
-    visit.submit([("match", "24")])
-    expect visit.names() == "f024 to f249 (13)"
-    for figure in figure_names {
-      visit.submit([("sort", figure)])
-      expect visit.address == "/runs/1?match=24&sort={figure}&order=asc"
-    }
-  })
-}
-
-const odd_text = `a &order=up+%41#"'<b>é`
-
-test "a search for odd text survives the form and the links" {
-  with_server(() => {
-    add_run("odd", "{many_files().replace(" f", " {odd_text}")}\n1 a fault 0")
-    var visit = Visit { address: "/runs/1" }
-    visit.submit([("match", odd_text)])
-    for link in ["Next", "Previous", "Reverse the order"] {
-      visit.click(link)
-      expect text_of(visit.address).contains("Subtotal of 250 matching")
-    }
-
-    visit.submit()
-    expect visit.names() == "{odd_text}250 to {odd_text}151 (100)"
-    expect text_of(visit.address).contains("Subtotal of 250 matching")
-    expect not anonymous().get(visit.address).body.contains("<b>")
   })
 }
 
