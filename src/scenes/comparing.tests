@@ -41,7 +41,8 @@ test "files are compared by their change in waste, and the same after a restart"
     expect found.int_at("runs.0.id") == 1 and found.int_at("runs.0.subtotal.wasted") == 12
     expect found.int_at("runs.1.id") == 2 and found.int_at("runs.1.subtotal.wasted") == 18
     expect found.int_at("matched") == 5 and found.json_at("next") == "null"
-    expect listed(path, "change") == "/db/b 11, /db/new 2, /log/x 0, /db/gone -3, /db/a -4"
+    expect listed(path, ["change"])
+      == ["/db/b 11", "/db/new 2", "/log/x 0", "/db/gone -3", "/db/a -4"]
     for i, in_runs in [[some(3), 14], [none, 2], [0, 0], [3, none], [6, 2]] {
       for run, wasted in in_runs {
         match wasted {
@@ -51,8 +52,8 @@ test "files are compared by their change in waste, and the same after a restart"
       }
     }
 
-    expect listed("{path}&sort=name", "change")
-      == "/db/a -4, /db/b 11, /db/gone -3, /db/new 2, /log/x 0"
+    expect listed("{path}&sort=name", ["change"])
+      == ["/db/a -4", "/db/b 11", "/db/gone -3", "/db/new 2", "/log/x 0"]
 
     power_loss()
     start([])
@@ -67,8 +68,9 @@ test "a rate's change to or from n/a is n/a, and comes last in either order" {
     found = anonymous().get(path)
     expect found.json_at("runs.0.subtotal.hit_rate") == "0.8"
     expect found.json_at("runs.1.subtotal.hit_rate") == "1"
-    expect listed(path, "change") == "/db/b 0.5, /db/a 0, /db/gone null, /db/new null"
-    expect listed("{path}&order=asc", "change") == "/db/a 0, /db/b 0.5, /db/gone null, /db/new null"
+    expect listed(path, ["change"]) == ["/db/b 0.5", "/db/a 0", "/db/gone null", "/db/new null"]
+    expect listed("{path}&order=asc", ["change"])
+      == ["/db/a 0", "/db/b 0.5", "/db/gone null", "/db/new null"]
   })
 }
 
@@ -77,7 +79,7 @@ test "a change is from the oldest run to the newest, but any run's files are lis
     add_two_runs()
     add_run("again", first_trace)
     path = "/api/compare?run=1&run=2&run=3"
-    expect listed(path, "change") == "/db/a 0, /db/b 0, /db/gone 0, /db/new 0, /log/x 0"
+    expect listed(path, ["change"]) == ["/db/a 0", "/db/b 0", "/db/gone 0", "/db/new 0", "/log/x 0"]
     found = anonymous().get(path)
     expect found.json_at("files.3.totals.0") == "null"
       and found.json_at("files.3.totals.2") == "null"
@@ -145,7 +147,7 @@ test "runs with no files can be compared" {
   with_server(() => {
     for _ in 0..2 { add_run("empty", "") }
     expect text_of("/compare?run=1&run=2").ends_with("These traces have no faults or windows.")
-    expect listed("/api/compare?run=1&run=2", "change") == ""
+    expect listed("/api/compare?run=1&run=2", ["change"]).is_empty()
   })
 }
 

@@ -1,5 +1,4 @@
 // Comparing runs with `pair=base`, as JSON and on the page.
-import json
 import server/scenarios { anonymous }
 import ../main { with_server }
 import ./browsing { Visit, link_on, text_of }
@@ -35,35 +34,24 @@ fn add_seven_runs() {
   }
 }
 
-// Returns each compared file's wasted pages in each run, as in "a 7 3, c 3 absent".
-fn wasted_in_runs(path: Str) -> Text {
-  json.parse(anonymous().get(path).body)
-    .at("files")
-    .items()
-    .map(file => {
-      cells = file.at("totals").items().map(totals => {
-        if totals.json() == "null" { "absent" } else { "{totals.at("wasted").int()}" }
-      })
-
-      "{file.at("name").text()} {cells.join(" ")}"
-    })
-    .join(", ")
-}
-
 test "files in different folders are paired by base name" {
   with_server(() => {
     add_seven_runs()
     path = "/api/compare?run=6&run=7&pair=base"
     expect anonymous().get(path).int_at("matched") == 5
-    expect wasted_in_runs(path) == "b 3 14, /tmp/t2/e/ absent 2, d absent 2, c 3 absent, a 7 3"
-    expect listed(path, "change") == "b 11, /tmp/t2/e/ 2, d 2, c -3, a -4"
-    expect listed("{path}&sort=name", "paths")
-      == `/tmp/t2/e/ [null,"/tmp/t2/e/"], a ["/tmp/t1/a","/tmp/t2/a"], `
-        + `b ["/tmp/t1/z/b","/tmp/t2/b"], c ["/tmp/t1/old/c",null], d [null,"d"]`
+    expect listed(path, ["totals.wasted", "change"])
+      == ["b 3 14 11", "/tmp/t2/e/ absent 2 2", "d absent 2 2", "c 3 absent -3", "a 7 3 -4"]
+    expect listed("{path}&sort=name", ["paths"]) == [
+      `/tmp/t2/e/ absent "/tmp/t2/e/"`,
+      `a "/tmp/t1/a" "/tmp/t2/a"`,
+      `b "/tmp/t1/z/b" "/tmp/t2/b"`,
+      `c "/tmp/t1/old/c" absent`,
+      `d absent "d"`,
+    ]
 
     three_runs = "/api/compare?run=7&run=1&run=6&pair=base&match=a"
-    expect wasted_in_runs(three_runs) == "a 6 7 3" and listed(three_runs, "change") == "a -3"
-    expect listed(three_runs, "paths") == `a ["/db/a","/tmp/t1/a","/tmp/t2/a"]`
+    expect listed(three_runs, ["paths", "totals.wasted", "change"])
+      == [`a "/db/a" "/tmp/t1/a" "/tmp/t2/a" 6 7 3 -3`]
   })
 }
 
@@ -71,7 +59,7 @@ test "a search by base name doesn't see the folders, and nor do its subtotals" {
   with_server(() => {
     add_seven_runs()
     path = "/api/compare?run=6&run=7&pair=base"
-    expect wasted_in_runs("{path}&match=b") == "b 3 14"
+    expect listed("{path}&match=b", ["totals.wasted"]) == ["b 3 14"]
     found = anonymous().get("{path}&match=b")
     expect found.int_at("runs.0.subtotal.wasted") == 3
     expect found.int_at("runs.1.subtotal.wasted") == 14
@@ -88,8 +76,7 @@ test "folders count unless I ask a comparison to ignore them" {
     path = "/api/compare?run=6&run=7"
     found = anonymous().get(path)
     expect found.int_at("matched") == 7 and not found.body.contains("paths")
-    expect wasted_in_runs(path).starts_with("/tmp/t2/b absent 14, ")
-    expect found.int_at("files.0.change") == 14
+    expect listed(path, ["totals.wasted", "change"])[0] == "/tmp/t2/b absent 14 14"
     for comparison in [path, "/compare?run=6&run=7", "/compare?run=4&run=7"] {
       for pair in ["path", ""] {
         expect anonymous().get("{comparison}&pair={pair}").body == anonymous().get(comparison).body
@@ -126,9 +113,10 @@ test "a run's files with the same base name each keep a row" {
   with_server(() => {
     add_runs_with_repeated_base_names()
     path = "/api/compare?run=1&run=2&pair=base"
-    expect wasted_in_runs(path) == "log absent 40, log 1 11, log 2 12, Log absent 8, m 4 4"
-    expect listed("{path}&sort=name&order=desc&match=log", "paths")
-      == `log ["/1/y/log","/2/y/log"], log ["/1/x/log","/2/x/log"], log [null,"log"]`
+    expect listed(path, ["totals.wasted"])
+      == ["log absent 40", "log 1 11", "log 2 12", "Log absent 8", "m 4 4"]
+    expect listed("{path}&sort=name&order=desc&match=log", ["paths"])
+      == [`log "/1/y/log" "/2/y/log"`, `log "/1/x/log" "/2/x/log"`, `log absent "log"`]
     found = anonymous().get("{path}&match=log")
     expect found.int_at("matched") == 3
     expect found.int_at("runs.0.subtotal.wasted") == 3
@@ -141,8 +129,8 @@ test "long base names are paired and ordered by all of their text" {
     long = "n".repeat(each(63, 64, 4_000))
     add_run("old", "1 /a/{long}2 window 0 1\n1 /b/{long}1 window 0 2\n1 /c/{long} window 0 3")
     add_run("new", "1 /d/b/{long}1 window 0 4\n1 /e/{long}1 window 0 5\n1 /f/o window 0 6")
-    expect wasted_in_runs("/api/compare?run=1&run=2&pair=base&sort=name")
-      == "{long} 3 absent, {long}1 2 4, {long}1 absent 5, {long}2 1 absent, o absent 6"
+    expect listed("/api/compare?run=1&run=2&pair=base&sort=name", ["totals.wasted"])
+      == ["{long} 3 absent", "{long}1 2 4", "{long}1 absent 5", "{long}2 1 absent", "o absent 6"]
   })
 }
 
@@ -223,30 +211,15 @@ fn add_runs_of_logs() {
   }
 }
 
-// Returns each row's paths with their wasted pages, and its change, as in "a/log 5, absent: -5".
 fn rows_of_logs(query: Str) -> List<Text> {
-  reply = json.parse(anonymous().get("/api/compare?pair=base&{query}").body)
-  rows = reply.at("files").items().map(file => {
-    expect file.at("name").text() == "log"
-    paths = file.at("paths").decode<List<Text?>>()
-    cells = List.filled_by(paths.size, run => {
-      totals = file.at("totals").item(run)
-      expect (paths[run] is none) == (totals.json() == "null")
-      if paths[run] is some(path) { "{path} {totals.at("wasted").int()}" } else { "absent" }
-    })
-
-    "{cells.join(", ")}: {file.at("change").int()}"
-  })
-
-  expect reply.at("matched").int() == rows.size
-  rows
+  listed("/api/compare?pair=base&{query}", ["paths", "totals.wasted", "change"])
 }
 
 test "a run that lacks one of two files with a base name has the other in its own row" {
   with_server(() => {
     add_runs_of_logs()
     expect rows_of_logs("run=1&run=2")
-      == ["/t1/y/log 5, /t1/y/log 5: 0", "/t1/x/log 100, absent: -100"]
+      == [`log "/t1/y/log" "/t1/y/log" 5 5 0`, `log "/t1/x/log" absent 100 absent -100`]
 
     path = "/compare?run=1&run=2&pair=base"
     found = anonymous().get("/api{path}")
@@ -265,10 +238,10 @@ test "rows with one base name go in the order of their endings, which a search d
   with_server(() => {
     add_runs_of_logs()
     by_name: List<Text> = [
-      "absent, /t2/a/y/log 7: 7",
-      "absent, /t2/b/y/log 2: 2",
-      "/t1/y/log 5, absent: -5",
-      "/t1/x/log 100, /t2/x/log 60: -40",
+      `log absent "/t2/a/y/log" absent 7 7`,
+      `log absent "/t2/b/y/log" absent 2 2`,
+      `log "/t1/y/log" absent 5 absent -5`,
+      `log "/t1/x/log" "/t2/x/log" 100 60 -40`,
     ]
 
     expect rows_of_logs("run=1&run=3&sort=name") == by_name
@@ -280,19 +253,22 @@ test "rows with one base name go in the order of their endings, which a search d
 test "a file whose every ending is on another file too is paired by its whole name" {
   with_server(() => {
     add_runs_of_logs()
-    expect rows_of_logs("run=2&run=4")
-      == ["absent, log 3: 3", "absent, /t3/log 1: 1", "/t1/y/log 5, /t3/y/log 6: 1"]
+    expect rows_of_logs("run=2&run=4") == [
+      `log absent "log" absent 3 3`,
+      `log absent "/t3/log" absent 1 1`,
+      `log "/t1/y/log" "/t3/y/log" 5 6 1`,
+    ]
   })
 }
 
 test "any chosen run can keep two others' files apart" {
   with_server(() => {
     add_runs_of_logs()
-    expect rows_of_logs("run=2&run=5") == ["/t1/y/log 5, /t4/z/log 9: 4"]
+    expect rows_of_logs("run=2&run=5") == [`log "/t1/y/log" "/t4/z/log" 5 9 4`]
     expect rows_of_logs("run=1&run=2&run=5") == [
-      "absent, absent, /t4/z/log 9: 9",
-      "/t1/y/log 5, /t1/y/log 5, absent: -5",
-      "/t1/x/log 100, absent, absent: -100",
+      `log absent absent "/t4/z/log" absent absent 9 9`,
+      `log "/t1/y/log" "/t1/y/log" absent 5 5 absent -5`,
+      `log "/t1/x/log" absent absent 100 absent absent -100`,
     ]
   })
 }

@@ -12,22 +12,24 @@ test "a run's files are ranked, with ties by name and n/a last in either order" 
   with_server(() => {
     add_run("trace.txt", first_trace)
     path = "/api/runs/1/files"
-    expect listed(path, "number") == "/db/a 1, /db/b 2, /db/gone 3, /log/x 4"
-    expect listed("{path}?order=desc", "number") == "/log/x 4, /db/gone 3, /db/b 2, /db/a 1"
-    expect listed("{path}?sort=wasted", "totals.wasted") == "/db/a 6, /db/b 3, /db/gone 3, /log/x 0"
-    expect listed("{path}?sort=wasted&order=asc", "number")
-      == "/log/x 4, /db/b 2, /db/gone 3, /db/a 1"
-    expect listed("{path}?sort=hit_rate&order=asc", "totals.hit_rate")
-      == "/log/x 0, /db/b 0.5, /db/a 1, /db/gone null"
-    expect listed("{path}?sort=hit_rate", "totals.hit_rate")
-      == "/db/a 1, /db/b 0.5, /log/x 0, /db/gone null"
+    expect listed(path, ["number"]) == ["/db/a 1", "/db/b 2", "/db/gone 3", "/log/x 4"]
+    expect listed("{path}?order=desc", ["number"])
+      == ["/log/x 4", "/db/gone 3", "/db/b 2", "/db/a 1"]
+    expect listed("{path}?sort=wasted", ["totals.wasted"])
+      == ["/db/a 6", "/db/b 3", "/db/gone 3", "/log/x 0"]
+    expect listed("{path}?sort=wasted&order=asc", ["number"])
+      == ["/log/x 4", "/db/b 2", "/db/gone 3", "/db/a 1"]
+    expect listed("{path}?sort=hit_rate&order=asc", ["totals.hit_rate"])
+      == ["/log/x 0", "/db/b 0.5", "/db/a 1", "/db/gone null"]
+    expect listed("{path}?sort=hit_rate", ["totals.hit_rate"])
+      == ["/db/a 1", "/db/b 0.5", "/log/x 0", "/db/gone null"]
   })
 }
 
 test "rates that a page would round alike don't tie" {
   with_server(() => {
     add_run("close", "1 a window 0 100001\n2 a fault 0\n1 b window 0 100000\n2 b fault 0")
-    expect listed("/api/runs/1/files?sort=use_rate", "number") == "b 2, a 1"
+    expect listed("/api/runs/1/files?sort=use_rate", ["number"]) == ["b 2", "a 1"]
   })
 }
 
@@ -57,7 +59,8 @@ test "a search is for the exact text" {
       ("é", "é 5"),
       ("É", ""),
     ] {
-      expect listed("/api/runs/1/files?match={search.percent_encode()}", "number") == found
+      expect listed("/api/runs/1/files?match={search.percent_encode()}", ["number"]).join(", ")
+        == found
     }
   })
 }
@@ -78,7 +81,7 @@ test "a ranked search comes a page at a time, each with the whole subtotal" {
 
     expect anonymous().get("{path}&from=33").int_at("next") == 133
     expect anonymous().get("{path}&from=34").json_at("next") == "null"
-    expect listed("{path}&from=133", "number") == "f001 1"
+    expect listed("{path}&from=133", ["number"]) == ["f001 1"]
     expect anonymous().get("{path}&from=134").status() == 404
   })
 }
