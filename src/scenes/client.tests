@@ -18,11 +18,17 @@ pub fn finished(id: Int) -> Reply {
   anonymous().get("/api/runs/{id}")
 }
 
-// Uploads a trace, and waits for its analysis to end.
-pub fn add_run(name: Str, trace: Str) { _ = finished(upload(name, trace).int_at("id")) }
+// Uploads a trace, and returns the run's id once its analysis has ended.
+pub fn add_run(name: Str, trace: Str) -> ignorable Int {
+  finished(upload(name, trace).int_at("id")).int_at("id")
+}
 
+// On a fresh server, these are runs 1 and 2.
 pub fn add_two_runs() {
   for trace in [first_trace, second_trace] { add_run("trace.txt", trace) }
 }
 
 pub fn delete(id: Int) -> Reply { anonymous().post("/runs/{id}/delete", "", :form) }
+
+// The part of a comparison's address that chooses these runs.
+pub fn choosing(ids: [Int]) -> Text { ids.map(id => "run={id}").join("&") }

@@ -35,7 +35,7 @@ test "a run that's deleted during its analysis stays deleted, and holds up no ot
     since = checkpoint()
     simulate(only: [], () => {
       _ = tasks.all(() => upload("doomed", sample), () => while delete(1).status() == 404 {})
-      add_run("next", sample)
+      _ = add_run("next", sample)
     })
 
     expect anonymous().get("/api/runs/1").status() == 404
