@@ -2,9 +2,9 @@
 import json
 import random
 import server/scenarios
-import ../list_model { DrawnFile, DrawnRun }
+import ../list_model { DrawnFile, DrawnRun, Row }
 import ../main { with_server }
-import ./client { add_run, finished }
+import ./client { add_run, choosing, finished }
 import ./json_lists { figure_names, pages_of }
 
 with scenarios
@@ -15,7 +15,7 @@ fn expect_figures(totals: json.Node, files: [DrawnFile]) {
   }
 }
 
-fn expect_run_list(path: Str, run: DrawnRun, search: Str, rows: [list_model.Row]) {
+fn expect_run_list(path: Str, run: DrawnRun, search: Str, rows: [Row]) {
   var names = List<Text>()
   for page in pages_of(path) {
     expect page.at("matched").int() == rows.size
@@ -31,101 +31,104 @@ fn expect_run_list(path: Str, run: DrawnRun, search: Str, rows: [list_model.Row]
   expect names == rows.map(row => copy row.name)
 }
 
-fn expect_comparison(path: Str, runs: [DrawnRun], search: Str, rows: [list_model.Row]) {
-  var found = List<list_model.Row>()
+type Pairing = path | base
+
+fn Pairing.matching(self, run: DrawnRun, search: Str) -> List<DrawnFile> {
+  match self {
+    :path => run.matching(search)
+    :base => run.matching_by_base(search)
+  }
+}
+
+// A row's full name in each run. By path, that's its own name wherever the run has such a file.
+fn Pairing.full_names(self, row: Row, runs: [DrawnRun]) -> List<Text?> {
+  match self {
+    :path => runs.map(run => run.named(row.name).first().map(file => copy file.name))
+    :base => row.paths
+  }
+}
+
+fn expect_comparison(path: Str, pairing: Pairing, runs: [DrawnRun], search: Str, rows: [Row]) {
+  var found = List<Row>()
   for page in pages_of(path) {
     expect page.at("matched").int() == rows.size
     for i, run in runs {
-      expect_figures(page.at("runs").item(i).at("subtotal"), run.matching(search))
+      expect_figures(page.at("runs").item(i).at("subtotal"), pairing.matching(run, search))
     }
 
     for file in page.at("files").items() {
-      name = file.at("name").text()
-      found.push(list_model.Row { name, value: file.at("change").opt_float() })
-      for i, run in runs {
+      row = Row {
+        name: file.at("name").text(),
+        value: file.at("change").opt_float(),
+        paths: file.at("paths").opt_list(it => it.opt_text()) else [],
+      }
+
+      for i, full_name in pairing.full_names(row, runs) {
         totals = file.at("totals").item(i)
-        named = run.named(name)
-        if named.is_empty() {
-          expect totals.json() == "null"
-        } else {
-          expect_figures(totals, named)
+        match full_name {
+          some(name) => expect_figures(totals, runs[i].named(name))
+          none => expect totals.json() == "null"
         }
       }
+
+      found.push(row)
     }
   }
 
+  expect_each_file_once(found.map(row => pairing.full_names(row, runs)), pairing, runs, search)
   expect found == rows
 }
 
+// This holds however the files are paired. `rows` has each row's full names.
+fn expect_each_file_once(rows: [List<Text?>], pairing: Pairing, runs: [DrawnRun], search: Str) {
+  for i, run in runs {
+    // No file is lost or listed twice.
+    expect rows.filter_map(row => copy row[i]).sorted()
+      == pairing.matching(run, search).map(file => copy file.name).sorted()
+
+    // Each is beside itself in every run that has it.
+    for row in rows {
+      for full_name in row.filter_map(it => copy it) {
+        expect run.named(full_name).is_empty() or row[i] == full_name
+      }
+    }
+  }
+}
+
 type RunCount = Int where 2 <= it <= 5
+
+// Draws the runs, and then two searches and orders for their comparison and the second run's list.
+fn expect_drawn_lists(pairing: Pairing, seed: u64, count: RunCount) {
+  var rng = random.new(seed)
+  has_deep_names = pairing is :base and rng.below(2) == 1
+  pieces = if has_deep_names { list_model.folders } else { list_model.letters }
+  runs = List.filled_by(count, _ => list_model.draw_run(edit rng, pieces))
+  ids = runs.map(run => add_run("drawn", run.trace()))
+
+  for _ in 0..2 {
+    search = ["", "", "a", "é/", "b"][rng.below(5)]
+    sort = (figure_names + ["name", "name"])[rng.below(12)]
+    order = ["asc", "desc"][rng.below(2)]
+    query = "match={search.percent_encode()}&sort={sort}&order={order}"
+    (pair, rows) = match pairing {
+      :path => ("", list_model.plain_list(runs, search, sort, order == "desc"))
+      :base => ("&pair=base", list_model.plain_list_by_base(runs, search, sort, order == "desc"))
+    }
+
+    path = "/api/compare?{choosing(ids.reversed())}&{query}{pair}"
+    expect_comparison(path, pairing, runs, search, rows)
+
+    own_rows = list_model.plain_list(runs[1..2], search, sort, order == "desc")
+    expect_run_list("/api/runs/{ids[1]}/files?{query}", runs[1], search, own_rows)
+  }
+}
 
 test "paging through any list gives what a plain reading of the rules does" (
   seed: u64,
   count: RunCount,
 ) {
   set_time_limit(120s)
-  with_server(() => {
-    var rng = random.new(seed)
-    runs = List.filled_by(count, _ => list_model.draw_run(edit rng))
-    for run in runs { add_run("drawn", run.trace()) }
-
-    chosen = List.filled_by(count, i => "run={count - i}").join("&")
-    for _ in 0..2 {
-      search = ["", "", "a", "é/", "b"][rng.below(5)]
-      sort = (figure_names + ["name", "name"])[rng.below(12)]
-      order = ["asc", "desc"][rng.below(2)]
-      query = "match={search.percent_encode()}&sort={sort}&order={order}"
-      rows = list_model.plain_list(runs, search, sort, order == "desc")
-      expect_comparison("/api/compare?{chosen}&{query}", runs, search, rows)
-
-      own_rows = list_model.plain_list(runs[1..2], search, sort, order == "desc")
-      expect_run_list("/api/runs/2/files?{query}", runs[1], search, own_rows)
-    }
-  })
-}
-
-fn expect_comparison_by_base(path: Str, runs: [DrawnRun], search: Str, rows: [list_model.Row]) {
-  var found = List<list_model.Row>()
-  for page in pages_of(path) {
-    expect page.at("matched").int() == rows.size
-    for i, run in runs {
-      expect_figures(page.at("runs").item(i).at("subtotal"), run.matching_by_base(search))
-    }
-
-    for file in page.at("files").items() {
-      paths = file.at("paths").decode<List<Text?>>()
-      for i, run in runs {
-        totals = file.at("totals").item(i)
-        match paths[i] {
-          some(full_name) => expect_figures(totals, run.named(full_name))
-          none => expect totals.json() == "null"
-        }
-      }
-
-      found.push(list_model.Row {
-        name: file.at("name").text(),
-        value: file.at("change").opt_float(),
-        paths,
-      })
-    }
-  }
-
-  // However the files are paired, each is beside itself in every run that has it.
-  for row in found {
-    for full_name in row.paths.filter_map(it => copy it) {
-      for i, run in runs {
-        expect run.named(full_name).is_empty() or row.paths[i] == full_name
-      }
-    }
-  }
-
-  expect found == rows
-
-  // Nor may any be lost or listed twice.
-  for i, run in runs {
-    expect found.filter_map(row => copy row.paths[i]).sorted()
-      == run.matching_by_base(search).map(file => copy file.name).sorted()
-  }
+  with_server(() => expect_drawn_lists(:path, seed, count))
 }
 
 test "paging through a comparison by base name gives what a plain reading of the rules does" (
@@ -133,22 +136,7 @@ test "paging through a comparison by base name gives what a plain reading of the
   count: RunCount,
 ) {
   set_time_limit(120s)
-  with_server(() => {
-    var rng = random.new(seed)
-    pieces = if rng.below(2) == 0 { list_model.letters } else { list_model.folders }
-    runs = List.filled_by(count, _ => list_model.draw_run(edit rng, pieces))
-    for run in runs { add_run("drawn", run.trace()) }
-
-    chosen = List.filled_by(count, i => "run={count - i}").join("&")
-    for _ in 0..2 {
-      search = ["", "", "a", "é/", "b"][rng.below(5)]
-      sort = (figure_names + ["name", "name"])[rng.below(12)]
-      order = ["asc", "desc"][rng.below(2)]
-      query = "pair=base&match={search.percent_encode()}&sort={sort}&order={order}"
-      rows = list_model.plain_list_by_base(runs, search, sort, order == "desc")
-      expect_comparison_by_base("/api/compare?{chosen}&{query}", runs, search, rows)
-    }
-  })
+  with_server(() => expect_drawn_lists(:base, seed, count))
 }
 
 // Whether the changes over all of the pages add up to the change between these two totals.
