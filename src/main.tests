@@ -13,3 +13,7 @@ test "an error is a page for a person, and JSON for a script" {
     expect anonymous().get("/api/runs/1").text_at("error") == "not_found"
   })
 }
+
+test "a running server says that it's healthy" {
+  with_server(() => expect anonymous().get("/healthz").status() == 200)
+}

@@ -96,7 +96,11 @@ test "a trace that lost its line breaks and begins with a comment is refused" {
     problem = run.text_at("bad_line.problem")
     expect problem.contains("line breaks may have been lost") and problem.contains("--data-binary")
     expect text_of("/runs/1").contains("refused at line 1: {problem}.")
-    expect anonymous().get("/runs/1/trace").body == joined
+    expect anonymous().get("/runs/1/files/1").status() == 404
+
+    download = anonymous().get("/runs/1/trace")
+    expect download.body == joined and download.header("content-type").starts_with("text/plain")
+    expect download.header("content-disposition").contains(`filename="run-1.trace"`)
   })
 }
 

@@ -26,6 +26,8 @@ test "a comparison needs two runs that have been analyzed" {
     add_run("base", sample)
     add_run("broken", "x")
     expect anonymous().get("/compare").status() == 400
+    alone = anonymous().get("/compare?run=1")
+    expect alone.status() == 400 and alone.contains("<p>Choose at least two runs to compare.</p>")
     expect anonymous().get("/compare?run=1&run=1").status() == 400
     expect anonymous().get("/compare?run=1&run=2").status() == 409
     expect anonymous().get("/compare?run=1&run=3").status() == 404

@@ -120,6 +120,16 @@ test "a run's files come a page at a time" {
   })
 }
 
+test "a repeated search is refused, and a misspelled one is ignored" {
+  with_server(() => {
+    add_run("trace.txt", first_trace)
+    path = "/api/runs/1/files"
+    repeated = anonymous().get("{path}?match=a&match=b")
+    expect repeated.status() == 400 and repeated.text_at("field") == "match"
+    expect anonymous().get("{path}?mtach=log").body == anonymous().get(path).body
+  })
+}
+
 test "a run's page has a subtotal of the matching files, below the whole run's figures" {
   with_server(() => {
     add_run("trace.txt", first_trace)

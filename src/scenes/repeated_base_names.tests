@@ -3,7 +3,7 @@
 import server/scenarios { anonymous }
 import ../main { with_server }
 import ./browsing { link_on, text_of }
-import ./client { add_run, choosing }
+import ./client { add_run, choosing, delete }
 import ./json_lists { listed }
 
 with scenarios
@@ -129,5 +129,66 @@ test "any chosen run can keep two others' files apart" {
       `log "/t1/y/log" "/t1/y/log" absent 5 5 absent -5`,
       `log "/t1/x/log" absent absent 100 absent absent -100`,
     ]
+  })
+}
+
+test "rows that share a base name show their full names, even on different pages" {
+  with_server(() => {
+    logs = add_runs_of_logs()
+    others = List.filled_by(99, i => "1 /t1/f{101 + i} window 0 1\n").join("")
+    long = add_run("long", "{others}1 /t1/x/log window 0 2\n1 /t1/y/log window 0 3")
+    path = "/compare?{choosing([logs.just_y, long])}&pair=base&sort=name"
+    note = "Where a run has several files with the same base name"
+
+    first = text_of(path)
+    expect first.contains("Subtotal of 101 matching 5 104 +99 f101 absent 1 +1 ")
+    expect first.contains("f199 absent 1 +1 log absent 2 /t1/x/log +2 {note}")
+    expect first.count("/t1/") == 1
+    expect text_of("{path}&from=101")
+      .contains("Subtotal of 101 matching 5 104 +99 log 5 /t1/y/log 3 /t1/y/log −2 {note}")
+  })
+}
+
+test "rows with one base name rank by a rate's change, and by their endings if that's n/a" {
+  with_server(() => {
+    logs = add_runs_of_logs()
+    used = add_run(
+      "used",
+      "1 /t5/x/log window 0 4\n2 /t5/x/log fault 0\n1 /t5/y/log window 0 2\n2 /t5/y/log fault 1",
+    )
+
+    path = "/api/compare?{choosing([logs.x_and_y, used])}&pair=base"
+    expect listed("{path}&sort=use_rate", ["paths", "change"])
+      == [`log "/t1/y/log" "/t5/y/log" 0.5`, `log "/t1/x/log" "/t5/x/log" 0.25`]
+    for order in ["asc", "desc"] {
+      expect listed("{path}&sort=hit_rate&order={order}", ["paths", "change"])
+        == [`log "/t1/x/log" "/t5/x/log" null`, `log "/t1/y/log" "/t5/y/log" null`]
+    }
+  })
+}
+
+test "a doubled slash is an empty folder, and a name that ends in a slash is its own base name" {
+  with_server(() => {
+    logs = add_runs_of_logs()
+    slashes =
+      add_run("slashes", "1 /t6//log window 0 1\n1 /t6/log window 0 2\n1 /t6/log/ window 0 4")
+    expect rows_by_base([logs.shallow, slashes], "sort=name") == [
+      `/t6/log/ absent "/t6/log/" absent 4 4`,
+      `log absent "/t6//log" absent 1 1`,
+      `log "log" absent 3 absent -3`,
+      `log "/t3/log" absent 1 absent -1`,
+      `log absent "/t6/log" absent 2 2`,
+      `log "/t3/y/log" absent 6 absent -6`,
+    ]
+  })
+}
+
+test "a deleted run can't be compared, and doesn't keep others' files apart" {
+  with_server(() => {
+    logs = add_runs_of_logs()
+    expect delete(logs.x_and_y).status() == 303
+    all_three = choosing([logs.x_and_y, logs.just_y, logs.just_z])
+    expect anonymous().get("/api/compare?{all_three}&pair=base").status() == 404
+    expect rows_by_base([logs.just_y, logs.just_z]) == [`log "/t1/y/log" "/t4/z/log" 5 9 4`]
   })
 }

@@ -25,6 +25,20 @@ test "a run needs a name" {
   })
 }
 
+test "a name and an idempotency key can each have 255 characters, and no more" {
+  with_server(() => {
+    expect upload("é".repeat(256), "").status() == 400
+    long_key = anonymous().with_header("idempotency-key", "k".repeat(256))
+    expect long_key.post("/api/runs?name=x", "", :text).status() == 400
+
+    name = "é".repeat(255)
+    client = anonymous().with_header("idempotency-key", "k".repeat(255))
+    accepted = client.post("/api/runs?name={name.percent_encode()}", "", :text)
+    expect accepted.status() == 202 and accepted.int_at("id") == 1
+    expect finished(1).text_at("name") == name
+  })
+}
+
 test "uploads at the same time get different ids" {
   with_server(() => {
     ids = simulate(only: [], () => tasks.map_index(3, i => upload("run {i}", "").int_at("id")))
