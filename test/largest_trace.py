@@ -1,16 +1,11 @@
 #!/usr/bin/env python3
 """Sends the largest allowed trace through the built server, and kills it during the analysis."""
-import json
-import os
-import subprocess
 import time
-import urllib.error
-import urllib.request
+
+from harness import Server
 
 MAX_BYTES = 64 << 20
 FILES = 50
-URL = os.environ["URL"]
-client = urllib.request.build_opener(urllib.request.ProxyHandler({}))
 
 
 def make_trace():
@@ -43,67 +38,33 @@ def make_trace():
     return "".join(reversed(rounds)).encode().ljust(MAX_BYTES, b"#"), totals
 
 
-def call(path, body=None, content_type="text/plain"):
-    request = urllib.request.Request(URL + path, body, {"content-type": content_type})
-    with client.open(request, timeout=120) as reply:
-        return reply.read()
-
-
-def post_form(trace):
+def post_form(server, trace):
     head = b'--edge\r\ncontent-disposition: form-data; name="trace"; filename="form"\r\n\r\n'
-    return call("/runs", head + trace + b"\r\n--edge--\r\n", "multipart/form-data; boundary=edge")
-
-
-def run(id):
-    return json.loads(call(f"/api/runs/{id}"))
-
-
-def finished(id):
-    deadline = time.monotonic() + 240
-    while run(id)["status"] == "waiting":
-        assert time.monotonic() < deadline, f"run {id} is still waiting"
-        time.sleep(0.05)
-    return run(id)
-
-
-def start():
-    server = subprocess.Popen([os.environ["PROGRAM"]], env={**os.environ, "DATA": "data"},
-                              stdout=subprocess.PIPE)
-    assert server.stdout.readline().startswith(b"ready")
-    return server
+    return server.call("/runs", head + trace + b"\r\n--edge--\r\n", "multipart/form-data; boundary=edge")
 
 
 trace, totals = make_trace()
-server = start()
-try:
-    call("/api/runs?name=body", trace)
-    post_form(trace)
+with Server() as server:
+    server.upload(trace, "body")
+    assert post_form(server, trace).status == 200
 
     # A small trace doesn't wait for the large ones.
-    call("/api/runs?name=small", b"1 a fault 0")
-    assert finished(3)["totals"]["uncredited"] == 1
-    assert run(2)["status"] == "waiting"
+    server.upload(b"1 a fault 0", "small")
+    assert server.finished(3)["totals"]["uncredited"] == 1
+    assert server.run(2)["status"] == "waiting"
 
     time.sleep(2)
-    server.kill()
-    server.wait()
-    server = start()
+    server.kill_and_restart()
     for id in [1, 2]:
-        found = finished(id)["totals"]
+        found = server.finished(id)["totals"]
         assert {name: found[name] for name in totals} == totals, found
-        assert call(f"/runs/{id}/trace") == trace
+        assert server.get(f"/runs/{id}/trace").body == trace
 
-    assert b"80.00%" in call("/compare?run=1&run=2")
+    assert "80.00%" in server.get("/compare?run=1&run=2").text()
     for page in ["", "/files/50", "/files/50?from=5000", "/files/1/windows/5000", "/files/1/uncredited"]:
-        assert b"<td>" in call("/runs/1" + page)
+        assert "<td>" in server.get("/runs/1" + page).text()
 
-    try:
-        post_form(trace + b"#")
-        raise AssertionError("a trace that's one byte too large was accepted")
-    except urllib.error.HTTPError as refusal:
-        assert refusal.code == 413, refusal
+    assert post_form(server, trace + b"#").status == 413, "it's one byte too large"
 
-    assert b"/runs/1'" not in call("/runs/1/delete", b"")
-finally:
-    server.kill()
-    server.wait()
+    runs_left = server.call("/runs/1/delete", b"")
+    assert runs_left.status == 200 and "/runs/1'" not in runs_left.text()
