@@ -6,7 +6,7 @@ import server/verbs { Verbs }
 import ./choices { Asked }
 import ./comparison { Chosen }
 import ./figures { Amount }
-import ./layout { Paging }
+import ./paging { Paging }
 import ./ranking
 import ./run_files
 import ./state { Run, Summary, database }

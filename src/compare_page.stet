@@ -6,7 +6,8 @@ import ./choices { Asked, Choices }
 import ./comparison { Chosen, ComparedFile }
 import ./controls
 import ./figures { Amount, Figure }
-import ./layout { Paging }
+import ./layout
+import ./paging { Paging }
 import ./merge { AnalyzedRun }
 import ./ranking
 import ./state { State, Summary, database }
@@ -78,7 +79,7 @@ fn file_list(
   ending = if found.matched == 0 {
     controls.no_matches
   } else {
-    paging.links(found.matched, controls.parameters(asked, ids, choices.pair))
+    layout.page_links(paging, found.matched, controls.parameters(asked, ids, choices.pair))
   }
 
   repeats_note: Html = if found.files.any(file => file.is_name_repeated) {

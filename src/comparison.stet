@@ -6,7 +6,7 @@ import server/http
 import ./choices { Choices }
 import ./entries { Key, is_before, key_at }
 import ./figures { Amount, Figure, is_amount_of }
-import ./layout { Paging }
+import ./paging { Paging }
 import ./merge { AnalyzedRun, MergedFile, are_numbered_by_name, key_of }
 import ./pairing { Pair }
 import ./ranking

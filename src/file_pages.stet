@@ -4,7 +4,8 @@ import error
 import markup
 import server/http { Anyone, Request, Response }
 import server/verbs { Verbs }
-import ./layout { Paging, card, rows_per_page }
+import ./layout { card }
+import ./paging { Paging, rows_per_page }
 import ./run_pages
 import ./state { FileRow, State, WindowRow, database, no_window }
 import ./trace { Fault, Window, time_text }
@@ -70,7 +71,7 @@ fn faults_preview(state: State, file: FoundFile, window: Int, count: Size) -> Te
 }
 
 fn window_list(state: State, file: FoundFile, paging: Paging) -> Html {
-  links = paging.links(file.row.totals.windows)
+  links = layout.page_links(paging, file.row.totals.windows)
   if file.row.totals.windows == 0 { return "<p>There are none.</p>" }
 
   var rows = List<Html>()
@@ -142,7 +143,7 @@ fn show_uncredited(_: Anyone, request: Request, run: Int, file: Int, paging: Pag
 }
 
 fn fault_list(state: State, file: FoundFile, window: Int, count: Size, paging: Paging) -> Html {
-  links = paging.links(count)
+  links = layout.page_links(paging, count)
   if count == 0 { return "<p>There are none.</p>" }
 
   rows = file.faults(state, window, paging.from, rows_per_page).map<Html>(fault => {

@@ -4,6 +4,7 @@ import markup
 import server/http { Request, Response }
 import server/page
 import ./figures { Figure }
+import ./paging { Paging, rows_per_page }
 import ./totals { Totals }
 
 const style: Html = embed "style.html"
@@ -56,50 +57,20 @@ pub fn totals_cells(totals: Totals, shown: [Figure] = columns) -> List<Html> {
   shown.map<Html>(figure => "<td>{figure.amount(totals).shown()}</td>")
 }
 
-pub const rows_per_page = 100
-
-// The number of the first row to show, in a list that's numbered from 1.
-type RowNumber = Int where 1 <= it <= 1 << 48
-pub data Paging is http.Query { from: RowNumber = 1 }
-
-// Returns the positions at which this page starts and ends, counting from 0. Fails with 404 if it's
-// past the end.
-pub fn Paging.bounds(self, row_count: Size) -> (Size, Size) {
-  claim fails == (@from > 1 and @from > row_count)
-  claim if succeeds {
-    result.0 == @from - 1 and result.1 == min(@from + 99, row_count)
-  }
-
-  if @from > max(row_count, 1) { fail error.not_found() }
-  (@from - 1, min(@from - 1 + rows_per_page, row_count))
-}
-
-// Returns the next page's `from`.
-pub fn Paging.next(self, row_count: Size) -> Int? {
-  if @from + rows_per_page <= row_count { @from + rows_per_page } else { none }
-}
-
-// The next page starts where this one ends, and there's one unless this ends the list.
-pub proof fn next_page_follows(paging: Paging, row_count: Size) {
-  claim if paging.bounds(row_count) returns (_, end) {
-    paging.next(row_count) == if end < row_count { some(end + 1) } else { none }
-  }
-}
-
 // Says which of a list's rows are on this page, and links to the pages beside it. `kept` is the
 // links' other parameters, already encoded. Fails with 404 if the page is past the end.
-pub fn Paging.links(self, row_count: Size, kept: [Text] = []) -> Html {
-  (_, last) = @bounds(row_count)
-  if @from == 1 and row_count <= rows_per_page { return "" }
+pub fn page_links(paging: Paging, row_count: Size, kept: [Text] = []) -> Html {
+  (_, last) = paging.bounds(row_count)
+  if paging.from == 1 and row_count <= rows_per_page { return "" }
 
-  previous: Html = if @from == 1 {
+  previous: Html = if paging.from == 1 {
     ""
   } else {
-    page_link("Previous", max(@from - rows_per_page, 1), kept)
+    page_link("Previous", max(paging.from - rows_per_page, 1), kept)
   }
 
-  next: Html = if @next(row_count) is some(from) { page_link("Next", from, kept) } else { "" }
-  "<p>{@from.with_commas()} to {last.with_commas()} of {row_count.with_commas()} {previous} {next}</p>"
+  next: Html = if paging.next(row_count) is some(from) { page_link("Next", from, kept) } else { "" }
+  "<p>{paging.from.with_commas()} to {last.with_commas()} of {row_count.with_commas()} {previous} {next}</p>"
 }
 
 fn page_link(text: Str, from: Int, kept: [Text]) -> Html {

@@ -2,7 +2,7 @@
 // known here by its position among the matching files, in the order of their names.
 import ./choices { Choices, Order }
 import ./figures { Amount }
-import ./layout { Paging }
+import ./paging { Paging }
 
 // The most files, over all of a list's runs, that one request may search, rank or pair.
 pub const max_files = 1_000_000

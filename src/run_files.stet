@@ -3,7 +3,7 @@
 import server/store
 import ./choices { Choices, Order }
 import ./figures { Amount, Figure }
-import ./layout { Paging }
+import ./paging { Paging }
 import ./ranking
 import ./state { FileKey, FileRow, State, Summary }
 import ./totals { Totals }

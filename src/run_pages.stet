@@ -7,7 +7,8 @@ import ./choices { Asked }
 import ./controls
 import ./deletion
 import ./figures { Figure }
-import ./layout { Paging, rows_per_page }
+import ./layout
+import ./paging { Paging, rows_per_page }
 import ./ranking
 import ./run_files { NumberedFile, RunFiles }
 import ./state { Run, State, Summary, database }
@@ -119,7 +120,7 @@ fn file_list(state: State, id: Int, summary: Summary, asked: Asked, paging: Pagi
   ending = if files.is_empty() {
     controls.no_matches
   } else {
-    paging.links(subtotal.files, controls.parameters(asked))
+    layout.page_links(paging, subtotal.files, controls.parameters(asked))
   }
 
   "{controls.form(asked, choices)}{file_table(id, files, shown, subtotal_row)}{ending}"
@@ -131,7 +132,7 @@ fn unranked_list(state: State, id: Int, summary: Summary, asked: Asked, paging: 
     <p>This run has more than {ranking.max_files.with_commas()} files, which is too many to search or
     rank, so all of them are listed by name.</p>
     {file_table(id, run_files.by_name(state, id, summary, :asc, paging), layout.columns)}
-    {paging.links(summary.files, controls.parameters(asked))}
+    {layout.page_links(paging, summary.files, controls.parameters(asked))}
     """
 }
 
