@@ -2,13 +2,13 @@
 import markup
 import server/http { Anyone, Request, Response }
 import server/verbs { Verbs }
+import ./analyzed_runs { AnalyzedRun }
 import ./choices { Asked, Choices }
 import ./comparison { Chosen, ComparedFile }
 import ./controls
 import ./figures { Amount, Figure }
 import ./layout
 import ./paging { Paging }
-import ./merge { AnalyzedRun }
 import ./ranking
 import ./state { State, Summary, database }
 import ./too_large

@@ -3,14 +3,15 @@ part proofs/comparison
 
 import error
 import server/http
+import ./analyzed_runs { AnalyzedRun, are_numbered_by_name, file_at, row_at }
 import ./choices { Choices }
 import ./entries { Key, is_before, key_at }
 import ./figures { Amount, Figure, is_amount_of }
+import ./merge { MergedFile, key_of }
 import ./paging { Paging }
-import ./merge { AnalyzedRun, MergedFile, are_numbered_by_name, key_of }
 import ./pairing { Pair }
 import ./ranking
-import ./run_files { row_at }
+import ./run_files
 import ./state { State, Summary }
 import ./too_large { Excess }
 import ./totals { Totals }
@@ -53,7 +54,7 @@ pub fn ComparedFile.paths(self, state: State, runs: [AnalyzedRun]) -> List<Text?
   }
 
   List.filled_by(runs.size, column => {
-    @in_runs[column].map(it => run_files.file_at(state, runs[column].id, it.number).row.name)
+    @in_runs[column].map(it => file_at(state, runs[column].id, it.number).row.name)
   })
 }
 
@@ -216,7 +217,7 @@ fn compared_file(
       }
     }
 
-    row = run_files.file_at(state, runs[file.column].id, file.number).row
+    row = file_at(state, runs[file.column].id, file.number).row
     in_runs[file.column] = FileInRun { number: file.number, totals: row.totals }
     name = pair.name_of(row.name)
   }
@@ -349,7 +350,7 @@ pub proof fn same_path_shares_a_row(
     }
   }
 
-  merge.keys_are_distinct(state, runs, pair)
+  entries.keys_are_distinct(state, runs, pair)
 }
 
 // No change in a count goes missing, or is counted twice: those in the whole list add up to the

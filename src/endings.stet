@@ -6,8 +6,7 @@
 // side.
 part proofs/endings
 
-import ./merge { AnalyzedRun }
-import ./run_files { row_at }
+import ./analyzed_runs { AnalyzedRun, row_at }
 import ./state { State }
 
 // An ending is shared if one of these begins with it, written backward.
@@ -24,7 +23,7 @@ pub fn find_shared(state: State, runs: [AnalyzedRun]) -> SharedEndings {
       }
     }
 
-    paths = run_files.names(state, run.id, run.summary.files)
+    paths = analyzed_runs.names(state, run.id, run.summary.files)
     prove every prefix: List<u8> {
       is_on_two(paths.map(path => backward_of(path)), prefix) == is_on_two_in(state, run, prefix)
     }

@@ -1,10 +1,9 @@
 // Gives one run's files in the order in which a comparison pairs them.
+import ./analyzed_runs { AnalyzedRun, Walk, are_numbered_by_name, next_row, reads_files, row_at }
 import ./choices { Choices }
 import ./endings { SharedEndings }
 import ./figures { Amount }
-import ./merge { AnalyzedRun, are_numbered_by_name }
 import ./pairing { Pair }
-import ./run_files { Walk, next_row, reads_files, row_at }
 import ./state { FileRow, State }
 
 // Files share a row of a comparison if they have the same `name` and `ending`. `name` is the one
@@ -54,7 +53,7 @@ fn sorted_entries(
 
   sort_by_key(edit entries)
   prove every entry in entries { is_entry(state, runs, run.id, choices, entry) }
-  proof if are_numbered_by_name(state, runs) { merge.keys_are_distinct(state, runs, choices.pair) }
+  proof if are_numbered_by_name(state, runs) { keys_are_distinct(state, runs, choices.pair) }
   prove every at, entry in entries { number_at(choices.pair, entries, at) == entry.number }
   entries
 }
@@ -168,4 +167,16 @@ pub spec fn is_presorted(
         )
       }
     })
+}
+
+// No two files of one run can share a row.
+pub proof fn keys_are_distinct(state: State, runs: [AnalyzedRun], pair: Pair) {
+  require are_numbered_by_name(state, runs)
+  claim every run in runs {
+    every later in 1..=run.summary.files {
+      every earlier in 1..later {
+        key_at(state, runs, run.id, pair, earlier) != key_at(state, runs, run.id, pair, later)
+      }
+    }
+  }
 }

@@ -1,13 +1,11 @@
 // Reads several runs' files as one list, in the order of their names. Unless folders are ignored,
 // it holds one name from each run at a time, since a million names can take gigabytes.
+import ./analyzed_runs { AnalyzedRun, are_numbered_by_name, reads_files, row_at }
 import ./choices { Choices }
 import ./entries { Entry, Key, entry_at, is_before, key_at, number_at }
 import ./figures { Amount }
 import ./pairing { Pair }
-import ./run_files { reads_files, row_at }
-import ./state { State, Summary }
-
-pub data AnalyzedRun { id: Int, name: Text, summary: Summary }
+import ./state { State }
 
 // `column` is its run's position among the runs. `starts_name` is false if the file before it has
 // the same name, and `starts_row` is false if it has the same ending too.
@@ -136,29 +134,6 @@ fn comes_first(a: Head, b: Head) -> Bool {
   if a.entry.name != b.entry.name { return a.entry.name < b.entry.name }
   if a.entry.ending != b.entry.ending { return a.entry.ending < b.entry.ending }
   a.column < b.column
-}
-
-// No two files of one run can share a row.
-pub proof fn keys_are_distinct(state: State, runs: [AnalyzedRun], pair: Pair) {
-  require are_numbered_by_name(state, runs)
-  claim every run in runs {
-    every later in 1..=run.summary.files {
-      every earlier in 1..later {
-        key_at(state, runs, run.id, pair, earlier) != key_at(state, runs, run.id, pair, later)
-      }
-    }
-  }
-}
-
-// The analysis saves every run like this.
-pub spec fn are_numbered_by_name(state: State, runs: [AnalyzedRun]) -> Bool {
-  every run in runs {
-    every later in 1..=run.summary.files {
-      every earlier in 1..later {
-        row_at(state, run.id, earlier).name < row_at(state, run.id, later).name
-      }
-    }
-  }
 }
 
 pub spec fn key_of(state: State, runs: [AnalyzedRun], pair: Pair, file: MergedFile) -> Key {

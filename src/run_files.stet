@@ -1,14 +1,12 @@
 // Searches and ranks one run's files. It works from the saved rows alone, so it suits a run that
 // any release analyzed.
-import server/store
+import ./analyzed_runs { NumberedFile, file_at, next_row, reads_files, row_at }
 import ./choices { Choices, Order }
 import ./figures { Amount, Figure }
 import ./paging { Paging }
 import ./ranking
-import ./state { FileKey, FileRow, State, Summary }
+import ./state { State, Summary }
 import ./totals { Totals }
-
-pub data NumberedFile { number: Int, row: FileRow }
 
 // `subtotal` covers all of the matching files, and `files` has one page of them.
 pub data RunFiles { subtotal: Summary, files: List<NumberedFile> }
@@ -124,46 +122,6 @@ fn find_matches(state: State, run: Int, count: Size, choices: Choices) -> Matche
   }
 
   Matches { numbers, amounts, subtotal: Summary { files: numbers.size, totals: sum } }
-}
-
-// The full names of the run's `count` files. They fit in memory, since they came from one trace.
-pub fn names(state: State, run: Int, count: Size) -> List<Text> {
-  claim result.size == count
-    and every at, name in result { name == row_at(state, run, at + 1).name }
-
-  var walk = state.files.all().under(run), found = List<Text>()
-  for number in 1..count + 1 { found.push(next_row(edit walk, (run, number)).name) }
-
-  found
-}
-
-pub type Walk = store.Iter<FileKey, FileRow, store.OnDisk>
-
-// A walk is several times faster than looking up each key.
-pub fn next_row(edit walk: Walk, key: FileKey) -> FileRow {
-  claim identical(walk.plan.rows, old walk.plan.rows) and walk.plan.rows.get(key) == result
-
-  if walk.next() is some(row) and row.key() == key { return row.value() }
-  panic("an analyzed run has all of its files")
-}
-
-pub fn file_at(state: State, run: Int, number: Int) -> NumberedFile {
-  claim result.number == number and state.files.row((run, number)) == result.row
-
-  row = state.files.get((run, number)) else panic("an analyzed run has all of its files")
-  NumberedFile { number, row }
-}
-
-pub spec fn reads_files(walk: Walk, state: State) -> Bool {
-  every key: FileKey {
-    walk.plan.rows.get(key) is none or walk.plan.rows.get(key) == state.files.row(key)
-  }
-}
-
-// An analyzed run has a row for each of its files, so the blank one doesn't arise.
-pub spec fn row_at(state: State, run: Int, number: Int) -> FileRow {
-  blank = FileRow { name: "", totals: Totals {} }
-  if 0 <= number <= 1 << 56 { state.files.row((run, number)) else blank } else { blank }
 }
 
 pub spec fn matching_numbers(state: State, run: Int, count: Int, choices: Choices) -> [Int] {

@@ -3,6 +3,7 @@ import error
 import markup
 import server/http { Anyone, Request, Response }
 import server/verbs { Verbs }
+import ./analyzed_runs { NumberedFile }
 import ./choices { Asked }
 import ./controls
 import ./deletion
@@ -10,7 +11,7 @@ import ./figures { Figure }
 import ./layout
 import ./paging { Paging, rows_per_page }
 import ./ranking
-import ./run_files { NumberedFile, RunFiles }
+import ./run_files { RunFiles }
 import ./state { Run, State, Summary, database }
 import ./uploads
 

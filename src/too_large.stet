@@ -1,9 +1,8 @@
 // Decides whether runs are too large to pair. That depends only on their files and on `pair`, so
 // the answer is the same on every page of a list, and however busy the server is.
-import ./merge { AnalyzedRun }
+import ./analyzed_runs { AnalyzedRun, row_at }
 import ./pairing { Pair }
 import ./ranking
-import ./run_files { row_at }
 import ./state { State }
 
 // Ignoring folders keeps names in memory, and one reply can have all of them. Two runs need no
@@ -41,7 +40,7 @@ pub spec fn excess_in(state: State, runs: [AnalyzedRun], pair: Pair) -> Excess? 
 fn name_bytes(state: State, run: AnalyzedRun) -> Int {
   claim result == name_bytes_in(state, run)
 
-  run_files.names(state, run.id, run.summary.files).sum(name => counted_size(name))
+  analyzed_runs.names(state, run.id, run.summary.files).sum(name => counted_size(name))
 }
 
 spec fn name_bytes_in(state: State, run: AnalyzedRun) -> Int {

@@ -142,7 +142,7 @@ proof fn group_is_whole(
 
   key = key_of(state, runs, choices.pair, merged[group.start])
   files = merged[group.start..group.end]
-  merge.keys_are_distinct(state, runs, choices.pair)
+  entries.keys_are_distinct(state, runs, choices.pair)
   prove every file in files {
     merge.is_match(state, runs, choices, file) and key_of(state, runs, choices.pair, file) == key
   }
@@ -255,7 +255,7 @@ proof fn first_files_add_up(
   run = runs[column]
   if count > 0 {
     first_files_add_up(state, runs, column, choices, keys, count - 1)
-    merge.keys_are_distinct(state, runs, choices.pair)
+    entries.keys_are_distinct(state, runs, choices.pair)
     last = key_at(state, runs, run.id, choices.pair, count)
     prove every key in keys {
       key == last
