@@ -4,7 +4,8 @@ import json { Json }
 import server/http { Anyone, Request, Response }
 import server/verbs { Verbs }
 import ./choices { Asked }
-import ./comparison { Chosen }
+import ./chosen_runs { Chosen }
+import ./comparison
 import ./figures { Amount }
 import ./paging { Paging }
 import ./ranking

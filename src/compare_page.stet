@@ -4,7 +4,8 @@ import server/http { Anyone, Request, Response }
 import server/verbs { Verbs }
 import ./analyzed_runs { AnalyzedRun }
 import ./choices { Asked, Choices }
-import ./comparison { Chosen, ComparedFile }
+import ./chosen_runs { Chosen }
+import ./comparison { ComparedFile }
 import ./controls
 import ./figures { Amount, Figure }
 import ./layout

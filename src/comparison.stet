@@ -1,8 +1,6 @@
 // Pairs the files of several runs by name, and ranks them by how they changed.
 part proofs/comparison
 
-import error
-import server/http
 import ./analyzed_runs { AnalyzedRun, are_numbered_by_name, file_at, row_at }
 import ./choices { Choices }
 import ./entries { Key, is_before, key_at }
@@ -15,22 +13,6 @@ import ./run_files
 import ./state { State, Summary }
 import ./too_large { Excess }
 import ./totals { Totals }
-
-pub data Chosen is http.Query { run: List<Int> = [], pair: Pair? = none }
-
-// Returns the chosen runs, oldest first.
-pub fn Chosen.runs(self, state: State) -> List<AnalyzedRun> {
-  ids = Set.of(@run).keys().sorted()
-  if ids.size < 2 {
-    fail error.bad_request("Choose at least two runs to compare.")
-  }
-
-  ids.map(id => {
-    run = error.found(state.runs.get(id))
-    :analyzed(summary) = run.status else fail error.new(409, "Only analyzed runs can be compared.")
-    AnalyzedRun { id, name: run.name, summary }
-  })
-}
 
 pub data FileInRun { number: Int, totals: Totals }
 
