@@ -1,4 +1,5 @@
 // Reads an analyzed run's saved files, for the lists that search, rank and pair them.
+import error
 import server/store
 import ./state { FileKey, FileRow, State, Summary }
 import ./totals { Totals }
@@ -6,13 +7,20 @@ import ./totals { Totals }
 pub data AnalyzedRun { id: Int, name: Text, summary: Summary }
 pub data NumberedFile { number: Int, row: FileRow }
 
-// The full names of the run's `count` files. They fit in memory, since they came from one trace.
-pub fn names(state: State, run: Int, count: Size) -> List<Text> {
-  claim result.size == count
+// Returns none if the run isn't analyzed, and fails with 404 if there's no such run.
+pub fn find(state: State, id: Int) -> AnalyzedRun? {
+  run = error.found(state.runs.get(id))
+  :analyzed(summary) = run.status else return none
+  AnalyzedRun { id, name: run.name, summary }
+}
+
+// The full names of the run's files. They fit in memory, since they came from one trace.
+pub fn names(state: State, run: AnalyzedRun) -> List<Text> {
+  claim result.size == run.summary.files
     and every at, name in result { name == row_at(state, run, at + 1).name }
 
-  var walk = state.files.all().under(run), found = List<Text>()
-  for number in 1..count + 1 { found.push(next_row(edit walk, (run, number)).name) }
+  var walk = state.files.all().under(run.id), found = List<Text>()
+  for number in 1..run.summary.files + 1 { found.push(next_row(edit walk, (run.id, number)).name) }
 
   found
 }
@@ -27,10 +35,10 @@ pub fn next_row(edit walk: Walk, key: FileKey) -> FileRow {
   panic("an analyzed run has all of its files")
 }
 
-pub fn file_at(state: State, run: Int, number: Int) -> NumberedFile {
-  claim result.number == number and state.files.row((run, number)) == result.row
+pub fn file_at(state: State, run: AnalyzedRun, number: Int) -> NumberedFile {
+  claim result.number == number and state.files.row((run.id, number)) == result.row
 
-  row = state.files.get((run, number)) else panic("an analyzed run has all of its files")
+  row = state.files.get((run.id, number)) else panic("an analyzed run has all of its files")
   NumberedFile { number, row }
 }
 
@@ -41,9 +49,9 @@ pub spec fn reads_files(walk: Walk, state: State) -> Bool {
 }
 
 // An analyzed run has a row for each of its files, so the blank one doesn't arise.
-pub spec fn row_at(state: State, run: Int, number: Int) -> FileRow {
+pub spec fn row_at(state: State, run: AnalyzedRun, number: Int) -> FileRow {
   blank = FileRow { name: "", totals: Totals {} }
-  if 0 <= number <= 1 << 56 { state.files.row((run, number)) else blank } else { blank }
+  if 0 <= number <= 1 << 56 { state.files.row((run.id, number)) else blank } else { blank }
 }
 
 // The analysis saves every run like this.
@@ -51,7 +59,7 @@ pub spec fn are_numbered_by_name(state: State, runs: [AnalyzedRun]) -> Bool {
   every run in runs {
     every later in 1..=run.summary.files {
       every earlier in 1..later {
-        row_at(state, run.id, earlier).name < row_at(state, run.id, later).name
+        row_at(state, run, earlier).name < row_at(state, run, later).name
       }
     }
   }

@@ -3,6 +3,7 @@ import error
 import json { Json }
 import server/http { Anyone, Request, Response }
 import server/verbs { Verbs }
+import ./analyzed_runs
 import ./choices { Asked }
 import ./chosen_runs { Chosen }
 import ./comparison
@@ -69,9 +70,8 @@ FilesReply is Json { writes_null = true }
 
 fn list_files(_: Anyone, request: Request, id: Int, asked: Asked, paging: Paging) -> FilesReply {
   found = database.read(request, state => {
-    :analyzed(summary) = error.found(state.runs.get(id)).status
-      else fail error.new(409, "Only an analyzed run has files.")
-    run_files.list(state, id, summary, asked.for_run(), paging) else fail too_many_files()
+    run = analyzed_runs.find(state, id) else fail error.new(409, "Only an analyzed run has files.")
+    run_files.list(state, run, asked.for_run(), paging) else fail too_many_files()
   })
 
   FilesReply {

@@ -15,8 +15,6 @@ pub fn Chosen.runs(self, state: State) -> List<AnalyzedRun> {
   }
 
   ids.map(id => {
-    run = error.found(state.runs.get(id))
-    :analyzed(summary) = run.status else fail error.new(409, "Only analyzed runs can be compared.")
-    AnalyzedRun { id, name: run.name, summary }
+    analyzed_runs.find(state, id) else fail error.new(409, "Only analyzed runs can be compared.")
   })
 }

@@ -36,7 +36,7 @@ pub fn ComparedFile.paths(self, state: State, runs: [AnalyzedRun]) -> List<Text?
   }
 
   List.filled_by(runs.size, column => {
-    @in_runs[column].map(it => file_at(state, runs[column].id, it.number).row.name)
+    @in_runs[column].map(it => file_at(state, runs[column], it.number).row.name)
   })
 }
 
@@ -55,7 +55,7 @@ pub fn list(state: State, runs: [AnalyzedRun], choices: Choices, paging: Paging)
 
   claim if succeeds and result is :listed(found) {
     found.subtotals.size == runs.size and every i, run in runs {
-      run_files.is_subtotal(found.subtotals[i], state, run.id, run.summary, choices)
+      run_files.is_subtotal(found.subtotals[i], state, run, choices)
     }
   }
 
@@ -123,7 +123,7 @@ pub fn list(state: State, runs: [AnalyzedRun], choices: Choices, paging: Paging)
     }
   }
 
-  subtotals = runs.map(run => run_files.subtotal(state, run.id, run.summary, choices))
+  subtotals = runs.map(run => run_files.subtotal(state, run, choices))
   found = ComparedFiles { matched: groups.size, subtotals, files }
   prove if is_valid { is_page(state, runs, keys, choices, paging, found) }
   :listed(found)
@@ -191,7 +191,7 @@ fn compared_file(
     invariant at == 0 or name == key_of(state, runs, pair, group[at - 1]).name
     invariant every column, entry in in_runs {
       match entry {
-        some(it) => it.totals == row_at(state, runs[column].id, it.number).totals
+        some(it) => it.totals == row_at(state, runs[column], it.number).totals
           and any earlier in group[..at] {
             earlier.column == column and earlier.number == it.number
           }
@@ -199,7 +199,7 @@ fn compared_file(
       }
     }
 
-    row = file_at(state, runs[file.column].id, file.number).row
+    row = file_at(state, runs[file.column], file.number).row
     in_runs[file.column] = FileInRun { number: file.number, totals: row.totals }
     name = pair.name_of(row.name)
   }
@@ -221,7 +221,7 @@ spec fn are_matching_keys(
   })
     and every run in runs {
       every number in 1..=run.summary.files {
-        key = key_at(state, runs, run.id, choices.pair, number)
+        key = key_at(state, runs, run, choices.pair, number)
         if key.name.contains(choices.search) { keys.has(key) }
       }
     }
@@ -283,7 +283,7 @@ spec fn totals_in(
   key: Key,
 ) -> Totals {
   number = number_in(state, runs, run, pair, key) else return Totals {}
-  row_at(state, run.id, number).totals
+  row_at(state, run, number).totals
 }
 
 // The number of the run's file that has this key.
@@ -298,14 +298,12 @@ spec fn number_in(
 
   claim match result {
     some(number) =>
-      1 <= number <= run.summary.files and key_at(state, runs, run.id, pair, number) == key
-    none => every number in 1..=run.summary.files {
-      key_at(state, runs, run.id, pair, number) != key
-    }
+      1 <= number <= run.summary.files and key_at(state, runs, run, pair, number) == key
+    none => every number in 1..=run.summary.files { key_at(state, runs, run, pair, number) != key }
   }
 
   for number in 1..run.summary.files + 1 {
-    if key_at(state, runs, run.id, pair, number) == key { return number }
+    if key_at(state, runs, run, pair, number) == key { return number }
   }
 
   none
@@ -325,7 +323,7 @@ pub proof fn same_path_shares_a_row(
     every other_column, other in runs {
       every number in 1..=other.summary.files {
         if file.in_runs[column] is some(it)
-            and row_at(state, run.id, it.number).name == row_at(state, other.id, number).name {
+            and row_at(state, run, it.number).name == row_at(state, other, number).name {
           file.in_runs[other_column]?.number == number
         }
       }
@@ -368,8 +366,8 @@ spec fn sums_matches(state: State, run: AnalyzedRun, choices: Choices, subtotal:
   run_files.is_sum(
     subtotal,
     state,
-    run.id,
-    run_files.matching_numbers(state, run.id, run.summary.files, choices),
+    run,
+    run_files.matching_numbers(state, run, run.summary.files, choices),
   )
 }
 

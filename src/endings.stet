@@ -23,7 +23,7 @@ pub fn find_shared(state: State, runs: [AnalyzedRun]) -> SharedEndings {
       }
     }
 
-    paths = analyzed_runs.names(state, run.id, run.summary.files)
+    paths = analyzed_runs.names(state, run)
     prove every prefix: List<u8> {
       is_on_two(paths.map(path => backward_of(path)), prefix) == is_on_two_in(state, run, prefix)
     }
@@ -145,8 +145,8 @@ pub spec fn is_ending(ending: [u8], path: [u8]) -> Bool {
 pub spec fn is_shared(state: State, runs: [AnalyzedRun], ending: [u8]) -> Bool {
   any run in runs {
     any later in 1..=run.summary.files {
-      is_ending(ending, row_at(state, run.id, later).name)
-        and any earlier in 1..later { is_ending(ending, row_at(state, run.id, earlier).name) }
+      is_ending(ending, row_at(state, run, later).name)
+        and any earlier in 1..later { is_ending(ending, row_at(state, run, earlier).name) }
     }
   }
 }

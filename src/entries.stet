@@ -44,7 +44,7 @@ fn sorted_entries(
   for number in 1..run.summary.files + 1 {
     invariant reads_files(walk, state) and entries.size == number - 1
     invariant every at, entry in entries {
-      entry.number == at + 1 and is_entry(state, runs, run.id, choices, entry)
+      entry.number == at + 1 and is_entry(state, runs, run, choices, entry)
     }
 
     row = next_row(edit walk, (run.id, number))
@@ -52,7 +52,7 @@ fn sorted_entries(
   }
 
   sort_by_key(edit entries)
-  prove every entry in entries { is_entry(state, runs, run.id, choices, entry) }
+  prove every entry in entries { is_entry(state, runs, run, choices, entry) }
   proof if are_numbered_by_name(state, runs) { keys_are_distinct(state, runs, choices.pair) }
   prove every at, entry in entries { number_at(choices.pair, entries, at) == entry.number }
   entries
@@ -97,10 +97,10 @@ pub fn entry_at(
   at: Size,
 ) -> Entry {
   proved require column < runs.size, reads_files(walk, state)
-  proved require every entry in sorted { is_entry(state, runs, runs[column].id, choices, entry) }
+  proved require every entry in sorted { is_entry(state, runs, runs[column], choices, entry) }
   claim reads_files(walk, state)
   claim result.number == number_at(choices.pair, sorted, at)
-    and is_entry(state, runs, runs[column].id, choices, result)
+    and is_entry(state, runs, runs[column], choices, result)
 
   if choices.pair is :base { return sorted[at] }
   entry_for(at + 1, next_row(edit walk, (runs[column].id, at + 1)), "", choices)
@@ -116,8 +116,14 @@ pub spec data Key { name: Text, ending: List<u8> }
 
 pub spec fn Entry.key(self) -> Key { Key { name: @name, ending: @ending.bytes } }
 
-// `run` is the id of one of the chosen `runs`.
-pub spec fn key_at(state: State, runs: [AnalyzedRun], run: Int, pair: Pair, number: Int) -> Key {
+// `run` is one of the chosen `runs`.
+pub spec fn key_at(
+  state: State,
+  runs: [AnalyzedRun],
+  run: AnalyzedRun,
+  pair: Pair,
+  number: Int,
+) -> Key {
   path = row_at(state, run, number).name
   ending: [u8] = if pair is :path { [] } else { endings.ending_for(state, runs, path) }
   Key { name: pair.name_of(path), ending }
@@ -135,7 +141,7 @@ pub spec fn number_at(pair: Pair, sorted: [Entry], at: Int) -> Int {
 pub spec fn is_entry(
   state: State,
   runs: [AnalyzedRun],
-  run: Int,
+  run: AnalyzedRun,
   choices: Choices,
   entry: Entry,
 ) -> Bool {
@@ -154,7 +160,7 @@ pub spec fn is_presorted(
 ) -> Bool {
   pair = choices.pair
   count = run.summary.files
-  (every entry in sorted { is_entry(state, runs, run.id, choices, entry) })
+  (every entry in sorted { is_entry(state, runs, run, choices, entry) })
     and (every at in 0..count { 1 <= number_at(pair, sorted, at) <= count })
     and (every number in 1..=count {
       any at in 0..count { number_at(pair, sorted, at) == number }
@@ -162,8 +168,8 @@ pub spec fn is_presorted(
     and (pair is :path or not are_numbered_by_name(state, runs) or every at in 0..count {
       every earlier in 0..at {
         is_before(
-          key_at(state, runs, run.id, pair, number_at(pair, sorted, earlier)),
-          key_at(state, runs, run.id, pair, number_at(pair, sorted, at)),
+          key_at(state, runs, run, pair, number_at(pair, sorted, earlier)),
+          key_at(state, runs, run, pair, number_at(pair, sorted, at)),
         )
       }
     })
@@ -175,7 +181,7 @@ pub proof fn keys_are_distinct(state: State, runs: [AnalyzedRun], pair: Pair) {
   claim every run in runs {
     every later in 1..=run.summary.files {
       every earlier in 1..later {
-        key_at(state, runs, run.id, pair, earlier) != key_at(state, runs, run.id, pair, later)
+        key_at(state, runs, run, pair, earlier) != key_at(state, runs, run, pair, later)
       }
     }
   }

@@ -138,7 +138,7 @@ fn comes_first(a: Head, b: Head) -> Bool {
 
 pub spec fn key_of(state: State, runs: [AnalyzedRun], pair: Pair, file: MergedFile) -> Key {
   run = runs.get(file.column) else return Key { name: "", ending: [] }
-  key_at(state, runs, run.id, pair, file.number)
+  key_at(state, runs, run, pair, file.number)
 }
 
 pub spec fn is_match(
@@ -148,10 +148,10 @@ pub spec fn is_match(
   file: MergedFile,
 ) -> Bool {
   run = runs.get(file.column) else return false
-  key = key_at(state, runs, run.id, choices.pair, file.number)
+  key = key_at(state, runs, run, choices.pair, file.number)
   1 <= file.number <= run.summary.files
     and key.name.contains(choices.search)
-    and identical(file.amount, choices.figure().amount(row_at(state, run.id, file.number).totals))
+    and identical(file.amount, choices.figure().amount(row_at(state, run, file.number).totals))
 }
 
 // Whether `merged` has each of the run's files that matches.
@@ -177,7 +177,7 @@ spec fn is_accounted_for(
   number: Int,
   merged: [MergedFile],
 ) -> Bool {
-  not key_at(state, runs, run.id, choices.pair, number).name.contains(choices.search)
+  not key_at(state, runs, run, choices.pair, number).name.contains(choices.search)
     or any file in merged { file.column == column and file.number == number }
 }
 
@@ -227,5 +227,5 @@ spec fn is_head(
   done.get(head.column) == head.at
     and head.at < run.summary.files
     and head.entry.number == number_at(choices.pair, sorted.get(head.column) else [], head.at)
-    and entries.is_entry(state, runs, run.id, choices, head.entry)
+    and entries.is_entry(state, runs, run, choices, head.entry)
 }

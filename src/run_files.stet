@@ -1,6 +1,6 @@
 // Searches and ranks one run's files. It works from the saved rows alone, so it suits a run that
 // any release analyzed.
-import ./analyzed_runs { NumberedFile, file_at, next_row, reads_files, row_at }
+import ./analyzed_runs { AnalyzedRun, NumberedFile, file_at, next_row, reads_files, row_at }
 import ./choices { Choices, Order }
 import ./figures { Amount, Figure }
 import ./paging { Paging }
@@ -11,46 +11,39 @@ import ./totals { Totals }
 // `subtotal` covers all of the matching files, and `files` has one page of them.
 pub data RunFiles { subtotal: Summary, files: List<NumberedFile> }
 
-// `summary` is the run's. Returns none if it has too many files to search or rank, and fails with
+// Returns none if it has too many files to search or rank, and fails with
 // 404 if the page is past the end.
-pub fn list(
-  state: State,
-  run: Int,
-  summary: Summary,
-  choices: Choices,
-  paging: Paging,
-) -> RunFiles? {
+pub fn list(state: State, run: AnalyzedRun, choices: Choices, paging: Paging) -> RunFiles? {
   proved require choices.pair is :path
-  spec numbers = matching_numbers(state, run, summary.files, choices)
+  spec numbers = matching_numbers(state, run, run.summary.files, choices)
   spec amounts = numbers.map(number => choices.figure().amount(row_at(state, run, number).totals))
-  claim if summary.files <= 1_000_000 and paging.from <= max(numbers.size, 1) {
+  claim if run.summary.files <= 1_000_000 and paging.from <= max(numbers.size, 1) {
     succeeds and result is not none
   }
 
   claim if succeeds and result is some(found) {
-    found.subtotal.files == numbers.size
-      and is_subtotal(found.subtotal, state, run, summary, choices)
+    found.subtotal.files == numbers.size and is_subtotal(found.subtotal, state, run, choices)
   }
 
   claim if succeeds and result is some(found) {
     paging.from <= max(numbers.size, 1)
       and found.files.size == min(100, numbers.size - (paging.from - 1))
       and every i, file in found.files {
-        state.files.row((run, file.number)) == file.row and any at in 0..numbers.size {
+        state.files.row((run.id, file.number)) == file.row and any at in 0..numbers.size {
           numbers[at] == file.number and ranking.place_of(amounts, choices, at) == paging.from + i
         }
       }
   }
 
   if choices.search.is_empty() and choices.sort is :by_name {
-    files = by_name(state, run, summary, choices.order, paging)
-    prove numbers == range_list(1, summary.files + 1)
+    files = by_name(state, run, choices.order, paging)
+    prove numbers == range_list(1, run.summary.files + 1)
 
-    return RunFiles { subtotal: summary, files }
+    return RunFiles { subtotal: run.summary, files }
   }
 
-  if summary.files > ranking.max_files { return none }
-  matches = find_matches(state, run, summary.files, choices)
+  if run.summary.files > ranking.max_files { return none }
+  matches = find_matches(state, run, choices)
   positions = ranking.page(matches.amounts, choices, paging)
   files = positions.map(at => file_at(state, run, matches.numbers[at]))
 
@@ -58,42 +51,35 @@ pub fn list(
 }
 
 // Files are numbered in the order of their names, so this reads just the page's rows.
-pub fn by_name(
-  state: State,
-  run: Int,
-  summary: Summary,
-  order: Order,
-  paging: Paging,
-) -> List<NumberedFile> {
-  claim fails == (paging.from > max(summary.files, 1))
-  claim if succeeds { result.size == min(100, summary.files - (paging.from - 1)) }
+pub fn by_name(state: State, run: AnalyzedRun, order: Order, paging: Paging) -> List<NumberedFile> {
+  claim fails == (paging.from > max(run.summary.files, 1))
+  claim if succeeds {
+    result.size == min(100, run.summary.files - (paging.from - 1))
+  }
+
   claim if succeeds {
     every i, file in result {
-      state.files.row((run, file.number)) == file.row
-        and 1 <= file.number <= summary.files
-        and ranking.place_by_name(summary.files, order, file.number - 1) == paging.from + i
+      state.files.row((run.id, file.number)) == file.row
+        and 1 <= file.number <= run.summary.files
+        and ranking.place_by_name(run.summary.files, order, file.number - 1) == paging.from + i
     }
   }
 
-  ranking.page_by_name(summary.files, order, paging).map(at => file_at(state, run, at + 1))
+  ranking.page_by_name(run.summary.files, order, paging).map(at => file_at(state, run, at + 1))
 }
 
-// Adds up the run's matching files. `summary` is the run's.
-pub fn subtotal(state: State, run: Int, summary: Summary, choices: Choices) -> Summary {
-  claim is_subtotal(result, state, run, summary, choices)
+// Adds up the run's matching files.
+pub fn subtotal(state: State, run: AnalyzedRun, choices: Choices) -> Summary {
+  claim is_subtotal(result, state, run, choices)
 
-  if choices.search.is_empty() {
-    summary
-  } else {
-    find_matches(state, run, summary.files, choices).subtotal
-  }
+  if choices.search.is_empty() { run.summary } else { find_matches(state, run, choices).subtotal }
 }
 
 // It leaves out the files' names, which could take most of a request's memory.
 data Matches { numbers: List<Int>, amounts: List<Amount>, subtotal: Summary }
 
-fn find_matches(state: State, run: Int, count: Size, choices: Choices) -> Matches {
-  claim result.numbers == matching_numbers(state, run, count, choices)
+fn find_matches(state: State, run: AnalyzedRun, choices: Choices) -> Matches {
+  claim result.numbers == matching_numbers(state, run, run.summary.files, choices)
   claim identical(
     result.amounts,
     result.numbers.map(number => choices.figure().amount(row_at(state, run, number).totals)),
@@ -101,9 +87,9 @@ fn find_matches(state: State, run: Int, count: Size, choices: Choices) -> Matche
   claim is_sum(result.subtotal, state, run, result.numbers)
   claim ranking.are_comparable(result.amounts)
 
-  var walk = state.files.all().under(run)
+  var walk = state.files.all().under(run.id)
   var numbers = List<Int>(), amounts = List<Amount>(), sum = Totals {}
-  for number in 1..count + 1 {
+  for number in 1..run.summary.files + 1 {
     invariant reads_files(walk, state)
     invariant numbers == matching_numbers(state, run, number - 1, choices)
     invariant identical(
@@ -112,7 +98,7 @@ fn find_matches(state: State, run: Int, count: Size, choices: Choices) -> Matche
     )
     invariant are_sums(sum, state, run, numbers)
 
-    file = next_row(edit walk, (run, number))
+    file = next_row(edit walk, (run.id, number))
     prove file == row_at(state, run, number)
     prove range_list(1, number + 1) == range_list(1, number) + [number]
     if not choices.matches(file.name) { continue }
@@ -124,7 +110,13 @@ fn find_matches(state: State, run: Int, count: Size, choices: Choices) -> Matche
   Matches { numbers, amounts, subtotal: Summary { files: numbers.size, totals: sum } }
 }
 
-pub spec fn matching_numbers(state: State, run: Int, count: Int, choices: Choices) -> [Int] {
+// The numbers of those that match, among the run's first `count` files.
+pub spec fn matching_numbers(
+  state: State,
+  run: AnalyzedRun,
+  count: Int,
+  choices: Choices,
+) -> [Int] {
   range_list(1, count + 1).filter(number => {
     choices.pair.name_of(row_at(state, run, number).name).contains(choices.search)
   })
@@ -134,20 +126,19 @@ pub spec fn matching_numbers(state: State, run: Int, count: Int, choices: Choice
 pub spec fn is_subtotal(
   subtotal: Summary,
   state: State,
-  run: Int,
-  summary: Summary,
+  run: AnalyzedRun,
   choices: Choices,
 ) -> Bool {
   opaque
-  is_sum(subtotal, state, run, matching_numbers(state, run, summary.files, choices))
-    or (choices.search.is_empty() and subtotal == summary)
+  is_sum(subtotal, state, run, matching_numbers(state, run, run.summary.files, choices))
+    or (choices.search.is_empty() and subtotal == run.summary)
 }
 
-pub spec fn is_sum(subtotal: Summary, state: State, run: Int, numbers: [Int]) -> Bool {
+pub spec fn is_sum(subtotal: Summary, state: State, run: AnalyzedRun, numbers: [Int]) -> Bool {
   subtotal.files == numbers.size and are_sums(subtotal.totals, state, run, numbers)
 }
 
-spec fn are_sums(sum: Totals, state: State, run: Int, numbers: [Int]) -> Bool {
+spec fn are_sums(sum: Totals, state: State, run: AnalyzedRun, numbers: [Int]) -> Bool {
   sum.credited == numbers.sum(number => row_at(state, run, number).totals.credited)
     and sum.uncredited == numbers.sum(number => row_at(state, run, number).totals.uncredited)
     and sum.windows == numbers.sum(number => row_at(state, run, number).totals.windows)

@@ -3,7 +3,7 @@ import error
 import markup
 import server/http { Anyone, Request, Response }
 import server/verbs { Verbs }
-import ./analyzed_runs { NumberedFile }
+import ./analyzed_runs { AnalyzedRun, NumberedFile }
 import ./choices { Asked }
 import ./controls
 import ./deletion
@@ -12,7 +12,7 @@ import ./layout
 import ./paging { Paging, rows_per_page }
 import ./ranking
 import ./run_files { RunFiles }
-import ./state { Run, State, Summary, database }
+import ./state { Run, State, database }
 import ./uploads
 
 pub fn add_routes(edit router: http.Router<()>) {
@@ -98,18 +98,21 @@ fn show_run(_: Anyone, request: Request, id: Int, asked: Asked, paging: Paging) 
 
 fn outcome_of(state: State, id: Int, run: Run, asked: Asked, paging: Paging) -> Html {
   match run.status {
-    :analyzed(summary) => "{layout.totals_cards(summary.totals)}<h2>Files</h2>{file_list(state, id, summary, asked, paging)}"
+    :analyzed(summary) => {
+      files = file_list(state, AnalyzedRun { id, name: run.name, summary }, asked, paging)
+      "{layout.totals_cards(summary.totals)}<h2>Files</h2>{files}"
+    }
     :waiting => "<p>This trace is being analyzed. The page will reload by itself.</p>"
     :refused(bad) => "<p>This trace was refused at line {bad.line}: {bad.problem.message}.</p>"
     :stopped => "<p>This trace couldn't be analyzed, perhaps for lack of memory. The server's log says why.</p>"
   }
 }
 
-fn file_list(state: State, id: Int, summary: Summary, asked: Asked, paging: Paging) -> Html {
+fn file_list(state: State, run: AnalyzedRun, asked: Asked, paging: Paging) -> Html {
   choices = asked.for_run()
-  RunFiles { subtotal, files } = run_files.list(state, id, summary, choices, paging)
-    else return unranked_list(state, id, summary, asked, paging)
-  if summary.files == 0 { return "<p>This trace has no faults or windows.</p>" }
+  RunFiles { subtotal, files } =
+    run_files.list(state, run, choices, paging) else return unranked_list(state, run, asked, paging)
+  if run.summary.files == 0 { return "<p>This trace has no faults or windows.</p>" }
 
   var shown = copy layout.columns
   shown.push_unique(choices.figure())
@@ -124,16 +127,16 @@ fn file_list(state: State, id: Int, summary: Summary, asked: Asked, paging: Pagi
     layout.page_links(paging, subtotal.files, controls.parameters(asked))
   }
 
-  "{controls.form(asked, choices)}{file_table(id, files, shown, subtotal_row)}{ending}"
+  "{controls.form(asked, choices)}{file_table(run.id, files, shown, subtotal_row)}{ending}"
 }
 
-fn unranked_list(state: State, id: Int, summary: Summary, asked: Asked, paging: Paging) -> Html {
+fn unranked_list(state: State, run: AnalyzedRun, asked: Asked, paging: Paging) -> Html {
   """
     {controls.form(asked, asked.for_run())}
     <p>This run has more than {ranking.max_files.with_commas()} files, which is too many to search or
     rank, so all of them are listed by name.</p>
-    {file_table(id, run_files.by_name(state, id, summary, :asc, paging), layout.columns)}
-    {layout.page_links(paging, summary.files, controls.parameters(asked))}
+    {file_table(run.id, run_files.by_name(state, run, :asc, paging), layout.columns)}
+    {layout.page_links(paging, run.summary.files, controls.parameters(asked))}
     """
 }
 

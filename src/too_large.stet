@@ -40,14 +40,13 @@ pub spec fn excess_in(state: State, runs: [AnalyzedRun], pair: Pair) -> Excess? 
 fn name_bytes(state: State, run: AnalyzedRun) -> Int {
   claim result == name_bytes_in(state, run)
 
-  analyzed_runs.names(state, run.id, run.summary.files).sum(name => counted_size(name))
+  analyzed_runs.names(state, run).sum(name => counted_size(name))
 }
 
 spec fn name_bytes_in(state: State, run: AnalyzedRun) -> Int {
   claim result >= 0
 
-  range_list(1, run.summary.files + 1)
-    .sum(number => counted_size(row_at(state, run.id, number).name))
+  range_list(1, run.summary.files + 1).sum(number => counted_size(row_at(state, run, number).name))
 }
 
 // A byte that JSON or HTML escapes counts as the longest escape, which has six.

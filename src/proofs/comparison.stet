@@ -206,12 +206,18 @@ proof fn keys_add_up(
   ) == exact_count(choices.figure(), subtotal.totals)
 
   run = runs[column]
-  numbers = run_files.matching_numbers(state, run.id, run.summary.files, choices)
+  numbers = run_files.matching_numbers(state, run, run.summary.files, choices)
   first_files_add_up(state, runs, column, choices, keys, run.summary.files)
-  figure_adds_up(state, run.id, choices.figure(), numbers, subtotal)
+  figure_adds_up(state, run, choices.figure(), numbers, subtotal)
 }
 
-proof fn figure_adds_up(state: State, run: Int, figure: Figure, numbers: [Int], subtotal: Summary) {
+proof fn figure_adds_up(
+  state: State,
+  run: AnalyzedRun,
+  figure: Figure,
+  numbers: [Int],
+  subtotal: Summary,
+) {
   require run_files.is_sum(subtotal, state, run, numbers)
   claim numbers.sum(number => exact_count(figure, row_at(state, run, number).totals))
       == exact_count(figure, subtotal.totals) by {
@@ -230,7 +236,7 @@ spec fn count_among(
 ) -> Int {
   number = number_in(state, runs, run, choices.pair, key) else return 0
   if number <= count {
-    exact_count(choices.figure(), row_at(state, run.id, number).totals)
+    exact_count(choices.figure(), row_at(state, run, number).totals)
   } else {
     0
   }
@@ -249,14 +255,14 @@ proof fn first_files_add_up(
     are_matching_keys(state, runs, choices, keys)
   require 0 <= count <= runs[column].summary.files
   claim keys.sum(key => count_among(state, runs, runs[column], choices, key, count))
-    == run_files.matching_numbers(state, runs[column].id, count, choices)
-      .sum(number => exact_count(choices.figure(), row_at(state, runs[column].id, number).totals))
+    == run_files.matching_numbers(state, runs[column], count, choices)
+      .sum(number => exact_count(choices.figure(), row_at(state, runs[column], number).totals))
 
   run = runs[column]
   if count > 0 {
     first_files_add_up(state, runs, column, choices, keys, count - 1)
     entries.keys_are_distinct(state, runs, choices.pair)
-    last = key_at(state, runs, run.id, choices.pair, count)
+    last = key_at(state, runs, run, choices.pair, count)
     prove every key in keys {
       key == last
         or count_among(state, runs, run, choices, key, count)

@@ -37,8 +37,8 @@ spec fn is_on_two(items: [List<u8>], prefix: [u8]) -> Bool {
 
 spec fn is_on_two_in(state: State, run: AnalyzedRun, prefix: [u8]) -> Bool {
   any later in 1..=run.summary.files {
-    begins(backward_of(row_at(state, run.id, later).name), prefix) and any earlier in 1..later {
-      begins(backward_of(row_at(state, run.id, earlier).name), prefix)
+    begins(backward_of(row_at(state, run, later).name), prefix) and any earlier in 1..later {
+      begins(backward_of(row_at(state, run, earlier).name), prefix)
     }
   }
 }
@@ -92,8 +92,8 @@ proof fn shared_is_on_two(state: State, runs: [AnalyzedRun], ending: [u8]) {
 
   prove every run in runs {
     every number in 1..=run.summary.files {
-      is_ending(ending, row_at(state, run.id, number).name)
-        == begins(backward_of(row_at(state, run.id, number).name), backward_of(ending))
+      is_ending(ending, row_at(state, run, number).name)
+        == begins(backward_of(row_at(state, run, number).name), backward_of(ending))
     }
   }
 }
