@@ -9,10 +9,9 @@ import ./chosen_runs { Chosen }
 import ./comparison
 import ./figures { Amount }
 import ./paging { Paging }
-import ./ranking
 import ./run_files
 import ./state { Run, Summary, database }
-import ./too_large
+import ./too_large { Outcome }
 import ./totals { Totals }
 
 pub fn add_routes(edit router: http.Router<()>) {
@@ -71,7 +70,7 @@ FilesReply is Json { writes_null = true }
 fn list_files(_: Anyone, request: Request, id: Int, asked: Asked, paging: Paging) -> FilesReply {
   found = database.read(request, state => {
     run = analyzed_runs.find(state, id) else fail error.new(409, "Only an analyzed run has files.")
-    run_files.list(state, run, asked.for_run(), paging) else fail too_many_files()
+    within_limits(run_files.list(state, run, asked.for_run(), paging))
   })
 
   FilesReply {
@@ -110,12 +109,7 @@ fn compare(_: Anyone, request: Request, chosen: Chosen, asked: Asked, paging: Pa
   database.read(request, state => {
     runs = chosen.runs(state)
     choices = asked.for_comparison(chosen.pair)
-    found = match comparison.list(state, runs, choices, paging) {
-      :listed(listed) => listed
-      :declined(:files) => fail too_many_files()
-      :declined(:names) => fail names_too_long()
-    }
-
+    found = within_limits(comparison.list(state, runs, choices, paging))
     http.json_of(200, ComparisonReply {
       runs: List.filled_by(runs.size, i => ComparedRunReply {
         id: runs[i].id,
@@ -134,20 +128,21 @@ fn compare(_: Anyone, request: Request, chosen: Chosen, asked: Asked, paging: Pa
   })
 }
 
-fn too_many_files() -> error.Error {
-  error.new(
-    422,
-    "At most {ranking.max_files} files can be searched, ranked or paired.",
-    code: "too_many_files",
-  )
-}
-
-fn names_too_long() -> error.Error {
-  error.new(
-    422,
-    "To ignore the folders of more than two runs, their files' names can take at most {too_large.max_name_bytes} bytes.",
-    code: "names_too_long",
-  )
+// Fails with 422 if the list was too large.
+fn within_limits<T>(take outcome: Outcome<T>) -> T {
+  match take outcome {
+    :listed(found) => found
+    :declined(:files) => fail error.new(
+      422,
+      "At most {too_large.max_files} files can be searched, ranked or paired.",
+      code: "too_many_files",
+    )
+    :declined(:names) => fail error.new(
+      422,
+      "To ignore the folders of more than two runs, their files' names can take at most {too_large.max_name_bytes} bytes.",
+      code: "names_too_long",
+    )
+  }
 }
 
 fn amount_reply(amount: Amount) -> json.RawJson {

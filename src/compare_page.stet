@@ -10,7 +10,6 @@ import ./controls
 import ./figures { Amount, Figure }
 import ./layout
 import ./paging { Paging }
-import ./ranking
 import ./state { State, Summary, database }
 import ./too_large
 
@@ -62,7 +61,7 @@ fn file_list(
   found = match comparison.list(state, runs, choices, paging) {
     :listed(listed) => listed
     :declined(:files) => return """
-      <p>These runs have more than {ranking.max_files.with_commas()} files in all, which is too many to
+      <p>These runs have more than {too_large.max_files.with_commas()} files in all, which is too many to
       pair, so only their totals are compared.</p>
       """
     :declined(:names) => return """

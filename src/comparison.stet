@@ -11,7 +11,7 @@ import ./pairing { Pair }
 import ./ranking
 import ./run_files
 import ./state { State, Summary }
-import ./too_large { Excess }
+import ./too_large { Outcome }
 import ./totals { Totals }
 
 pub data FileInRun { number: Int, totals: Totals }
@@ -44,10 +44,13 @@ pub fn ComparedFile.paths(self, state: State, runs: [AnalyzedRun]) -> List<Text?
 // them.
 pub data ComparedFiles { matched: Size, subtotals: List<Summary>, files: List<ComparedFile> }
 
-pub type Outcome = listed(ComparedFiles) | declined(Excess)
-
 // Fails with 404 if the page is past the end.
-pub fn list(state: State, runs: [AnalyzedRun], choices: Choices, paging: Paging) -> Outcome {
+pub fn list(
+  state: State,
+  runs: [AnalyzedRun],
+  choices: Choices,
+  paging: Paging,
+) -> Outcome<ComparedFiles> {
   claim match too_large.excess_in(state, runs, choices.pair) {
     some(excess) => succeeds and result is :declined(reason) and reason == excess
     none => if succeeds { result is :listed(_) }

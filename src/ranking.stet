@@ -4,9 +4,6 @@ import ./choices { Choices, Order }
 import ./figures { Amount }
 import ./paging { Paging }
 
-// The most files, over all of a list's runs, that one request may search, rank or pair.
-pub const max_files = 1_000_000
-
 // Returns the positions of the page's files, given each file's amount. Fails with 404 if the page
 // is past the end.
 pub fn page(amounts: [Amount], choices: Choices, paging: Paging) -> List<Size> {

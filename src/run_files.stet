@@ -6,26 +6,27 @@ import ./figures { Amount, Figure }
 import ./paging { Paging }
 import ./ranking
 import ./state { State, Summary }
+import ./too_large { Outcome }
 import ./totals { Totals }
 
 // `subtotal` covers all of the matching files, and `files` has one page of them.
 pub data RunFiles { subtotal: Summary, files: List<NumberedFile> }
 
-// Returns none if it has too many files to search or rank, and fails with
+// A run of any size can be listed by name, but one may be too large to search or rank. Fails with
 // 404 if the page is past the end.
-pub fn list(state: State, run: AnalyzedRun, choices: Choices, paging: Paging) -> RunFiles? {
+pub fn list(state: State, run: AnalyzedRun, choices: Choices, paging: Paging) -> Outcome<RunFiles> {
   proved require choices.pair is :path
   spec numbers = matching_numbers(state, run, run.summary.files, choices)
   spec amounts = numbers.map(number => choices.figure().amount(row_at(state, run, number).totals))
   claim if run.summary.files <= 1_000_000 and paging.from <= max(numbers.size, 1) {
-    succeeds and result is not none
+    succeeds and result is :listed(_)
   }
 
-  claim if succeeds and result is some(found) {
+  claim if succeeds and result is :listed(found) {
     found.subtotal.files == numbers.size and is_subtotal(found.subtotal, state, run, choices)
   }
 
-  claim if succeeds and result is some(found) {
+  claim if succeeds and result is :listed(found) {
     paging.from <= max(numbers.size, 1)
       and found.files.size == min(100, numbers.size - (paging.from - 1))
       and every i, file in found.files {
@@ -39,15 +40,15 @@ pub fn list(state: State, run: AnalyzedRun, choices: Choices, paging: Paging) ->
     files = by_name(state, run, choices.order, paging)
     prove numbers == range_list(1, run.summary.files + 1)
 
-    return RunFiles { subtotal: run.summary, files }
+    return :listed(RunFiles { subtotal: run.summary, files })
   }
 
-  if run.summary.files > ranking.max_files { return none }
+  if too_large.excess(state, [run], choices.pair) is some(excess) { return :declined(excess) }
   matches = find_matches(state, run, choices)
   positions = ranking.page(matches.amounts, choices, paging)
   files = positions.map(at => file_at(state, run, matches.numbers[at]))
 
-  RunFiles { subtotal: matches.subtotal, files }
+  :listed(RunFiles { subtotal: matches.subtotal, files })
 }
 
 // Files are numbered in the order of their names, so this reads just the page's rows.

@@ -10,9 +10,9 @@ import ./deletion
 import ./figures { Figure }
 import ./layout
 import ./paging { Paging, rows_per_page }
-import ./ranking
 import ./run_files { RunFiles }
 import ./state { Run, State, database }
+import ./too_large
 import ./uploads
 
 pub fn add_routes(edit router: http.Router<()>) {
@@ -110,7 +110,7 @@ fn outcome_of(state: State, id: Int, run: Run, asked: Asked, paging: Paging) -> 
 
 fn file_list(state: State, run: AnalyzedRun, asked: Asked, paging: Paging) -> Html {
   choices = asked.for_run()
-  RunFiles { subtotal, files } =
+  :listed(RunFiles { subtotal, files }) =
     run_files.list(state, run, choices, paging) else return unranked_list(state, run, asked, paging)
   if run.summary.files == 0 { return "<p>This trace has no faults or windows.</p>" }
 
@@ -133,7 +133,7 @@ fn file_list(state: State, run: AnalyzedRun, asked: Asked, paging: Paging) -> Ht
 fn unranked_list(state: State, run: AnalyzedRun, asked: Asked, paging: Paging) -> Html {
   """
     {controls.form(asked, asked.for_run())}
-    <p>This run has more than {ranking.max_files.with_commas()} files, which is too many to search or
+    <p>This run has more than {too_large.max_files.with_commas()} files, which is too many to search or
     rank, so all of them are listed by name.</p>
     {file_table(run.id, run_files.by_name(state, run, :asc, paging), layout.columns)}
     {layout.page_links(paging, run.summary.files, controls.parameters(asked))}

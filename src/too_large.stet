@@ -1,20 +1,24 @@
-// Decides whether runs are too large to pair. That depends only on their files and on `pair`, so
-// the answer is the same on every page of a list, and however busy the server is.
+// Decides whether a list is too large to make, for one run or a comparison. That depends only on
+// the runs' files and on `pair`, so the answer is the same on every page, and however busy the
+// server is.
 import ./analyzed_runs { AnalyzedRun, row_at }
 import ./pairing { Pair }
-import ./ranking
 import ./state { State }
+
+// The most files, over all of a list's runs, that one request may search, rank or pair.
+pub const max_files = 1_000_000
 
 // Ignoring folders keeps names in memory, and one reply can have all of them. Two runs need no
 // limit, since their names came from two traces, and a reply has at most 200.
 pub const max_name_bytes = 400_000_000
 
 pub type Excess = files | names
+pub type Outcome<T> = listed(T) | declined(Excess)
 
 pub fn excess(state: State, runs: [AnalyzedRun], pair: Pair) -> Excess? {
   claim result == excess_in(state, runs, pair)
 
-  if runs.sum(run => run.summary.files) > ranking.max_files { return :files }
+  if runs.sum(run => run.summary.files) > max_files { return :files }
   if pair is :path or runs.size <= 2 { return none }
 
   var total = 0
