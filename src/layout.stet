@@ -1,7 +1,7 @@
 // The parts that the pages share.
 import error
 import markup
-import server/http { Request, Response }
+import server/http { Response }
 import server/page
 import ./figures { Figure }
 import ./paging { Paging, rows_per_page }
@@ -26,12 +26,7 @@ pub fn respond(title: Str, trail: [Html], body: Html, status: u16 = 200) -> Resp
     """)
 }
 
-// Scripts get their errors as JSON, and people get a page.
-pub fn errors(request: Request, raised: error.Error) -> Response {
-  // A read that's within our limits is never too large, so it's the server that's short of memory.
-  is_busy = request.method != "POST" and raised.server_kind() is :over_memory
-  failure = if is_busy { error.unavailable() } else { raised }
-  if request.path.starts_with("/api/") { return http.coded_errors(request, failure) }
+pub fn error_page(failure: error.Error) -> Response {
   respond("Error {failure.status}", [], "<p>{failure.public_message()}</p>", failure.status)
 }
 

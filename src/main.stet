@@ -2,12 +2,13 @@
 // served the faults. Nobody signs in. NOTES.md lists the rules that must always hold.
 
 import cores
+import error
 import settings
 import system
 import server/attachments
 import server/auth
 import server/config
-import server/http
+import server/http { Request, Response }
 import server/saved_state
 import server/saved_state_disk
 import ./api
@@ -27,15 +28,16 @@ fn add_routes(edit router: http.Router<()>) {
   uploads.add_routes(edit router)
   file_pages.add_routes(edit router)
   deletion.add_routes(edit router)
-  add_list_routes(edit router)
+  add_unlimited_routes(edit router)
   workers.add_work(edit router)
   router.health("/healthz", () => true)
 }
 
-// Lists have limits of their own, on files and on names, so one that's within those gets all the
-// time and memory that it needs. It's made in `database.read`, which gives other requests their
-// turns, and stops if the caller leaves.
-fn add_list_routes(edit router: http.Router<()>) {
+// These routes get all the time and memory that they need. Those that list files are bounded by
+// too_large.stet instead, and the other two, `GET /` and `GET /api/runs/:id`, read a page of runs
+// at most. Each works in `database.read`, which gives other requests their turns, and stops if the
+// caller leaves.
+fn add_unlimited_routes(edit router: http.Router<()>) {
   router.any_cpu(unhurried => {
     unhurried.with(http.Options { time_limit: forever, memory: system.no_limit }, group => {
       run_pages.add_routes(edit group)
@@ -43,6 +45,19 @@ fn add_list_routes(edit router: http.Router<()>) {
       api.add_routes(edit group)
     })
   })
+}
+
+// The routes above have no limit on memory, and no other read comes near its own. So a read that
+// runs out isn't too large, as the library would say. The server is busy, and a retry may work.
+fn is_server_busy(request: Request, failure: error.Error) -> Bool {
+  request.method != "POST" and failure.server_kind() is :over_memory
+}
+
+// Scripts get their errors as JSON, and people get a page.
+fn error_reply(request: Request, raised: error.Error) -> Response {
+  failure = if is_server_busy(request, raised) { error.unavailable() } else { raised }
+  if request.path.starts_with("/api/") { return http.coded_errors(request, failure) }
+  layout.error_page(failure)
 }
 
 // HOSTS lists the names that the server answers to, and DATA is the folder for its data.
@@ -67,7 +82,7 @@ fn main() {
         port,
         http_config,
         auth.no_sign_in,
-        layout.errors,
+        error_reply,
         add_routes,
         store: database.upkeep(),
       )
