@@ -3,12 +3,13 @@ import markup
 import server/http { Anyone, Request, Response }
 import server/verbs { Verbs }
 import ./analyzed_runs { AnalyzedRun }
-import ./choices { Asked, Choices }
+import ./choices { Asked }
 import ./chosen_runs { Chosen }
 import ./comparison { ComparedFile }
-import ./controls
+import ./controls { Controls }
 import ./figures { Amount, Figure }
 import ./layout
+import ./list_parts
 import ./paging { Paging }
 import ./state { State, Summary, database }
 import ./too_large
@@ -18,12 +19,13 @@ pub fn add_routes(edit router: http.Router<()>) { router.read("GET /compare", co
 fn compare(_: Anyone, request: Request, chosen: Chosen, asked: Asked, paging: Paging) -> Response {
   database.read(request, state => {
     runs = chosen.runs(state)
+    controls = Controls.for_comparison(asked, runs.map(run => run.id), chosen.pair)
     rows = Figure.all.map(figure => figure_row(figure, runs))
     layout.respond("Comparison", [], """
       <table><tr><th></th>{headings(runs)}</tr>{rows}</table>
       <p class="note">Each change is from the first run, which is the oldest.</p>
       <h2>Files</h2>
-      {file_list(state, runs, asked, asked.for_comparison(chosen.pair), paging)}
+      {file_list(state, runs, controls, paging)}
       """)
   })
 }
@@ -51,14 +53,8 @@ fn figure_row(figure: Figure, runs: [AnalyzedRun]) -> Html {
   "<tr><th class='text'>{figure.label}</th>{cells}</tr>\n"
 }
 
-fn file_list(
-  state: State,
-  runs: [AnalyzedRun],
-  asked: Asked,
-  choices: Choices,
-  paging: Paging,
-) -> Html {
-  found = match comparison.list(state, runs, choices, paging) {
+fn file_list(state: State, runs: [AnalyzedRun], controls: Controls, paging: Paging) -> Html {
+  found = match comparison.list(state, runs, controls.choices, paging) {
     :listed(listed) => listed
     :declined(:files) => return """
       <p>These runs have more than {too_large.max_files.with_commas()} files in all, which is too many to
@@ -70,18 +66,9 @@ fn file_list(
       """
   }
 
-  if runs.all(run => run.summary.files == 0) {
-    return "<p>These traces have no faults or windows.</p>"
-  }
+  if runs.all(run => run.summary.files == 0) { return list_parts.no_files(controls.subject) }
 
-  ids = runs.map(run => run.id)
-  figure = choices.figure()
-  ending = if found.matched == 0 {
-    controls.no_matches
-  } else {
-    layout.page_links(paging, found.matched, controls.parameters(asked, ids, choices.pair))
-  }
-
+  figure = controls.choices.figure()
   repeats_note: Html = if found.files.any(file => file.is_name_repeated) {
     """
       <p class="note">Where a run has several files with the same base name, each has its own row.
@@ -93,24 +80,21 @@ fn file_list(
   }
 
   """
-    {controls.form(asked, choices, ids)}
+    {controls.form()}
     <table>
     <caption>{figure.label} in each run, and the change from the oldest to the newest</caption>
     <tr><th class="text">File</th>{headings(runs)}<th>Change</th></tr>
-    {subtotal_row(found.matched, found.subtotals, figure)}
+    {list_parts.subtotal_row(found.matched, subtotal_cells(found.subtotals, figure))}
     {found.files.map(file => file_row(state, runs, file, figure))}
     </table>
-    {repeats_note}{ending}
+    {repeats_note}{list_parts.footer(found.matched, controls, paging)}
     """
 }
 
-fn subtotal_row(matched: Size, subtotals: [Summary], figure: Figure) -> Html {
+fn subtotal_cells(subtotals: [Summary], figure: Figure) -> List<Html> {
   amounts = subtotals.map(subtotal => figure.amount(subtotal.totals))
-  cells = amounts.map<Html>(amount => "<td>{amount.shown()}</td>")
-  """
-    <tr class="subtotal"><td class="text">Subtotal of {matched.with_commas()} matching</td>
-    {cells}{change_cell(figures.change(amounts[0], amounts[amounts.size - 1]))}</tr>
-    """
+  change = figures.change(amounts[0], amounts[amounts.size - 1])
+  amounts.map<Html>(amount => "<td>{amount.shown()}</td>") + [change_cell(change)]
 }
 
 fn file_row(state: State, runs: [AnalyzedRun], file: ComparedFile, figure: Figure) -> Html {

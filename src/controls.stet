@@ -4,34 +4,48 @@ import ./choices { Asked, Choices, Order, Sort }
 import ./figures { Figure }
 import ./pairing { Pair }
 
-// `runs` are the ids of a comparison's runs. The form only keeps an order that was asked for, so
-// that a new sort otherwise gets its default.
-pub fn form(asked: Asked, choices: Choices, runs: [Int] = []) -> Html {
-  kept_runs = runs.map<Html>(id => "<input type='hidden' name='run' value='{id}'>")
-  kept_order: Html = match asked.order {
+// Whose files a page lists. A comparison has its runs' ids.
+pub type Subject = one_run | comparison(List<Int>)
+
+// `choices` is `asked` with its defaults. Only what was asked for is kept in links.
+pub data Controls { subject: Subject, asked: Asked, choices: Choices }
+
+pub fn Controls.for_run(asked: Asked) -> Controls {
+  Controls { subject: :one_run, asked, choices: asked.for_run() }
+}
+
+pub fn Controls.for_comparison(asked: Asked, run_ids: [Int], pair: Pair?) -> Controls {
+  Controls { subject: :comparison(run_ids), asked, choices: asked.for_comparison(pair) }
+}
+
+// The form only keeps an order that was asked for, so that a new sort otherwise gets its default.
+pub fn Controls.form(self) -> Html {
+  comparison_fields: Html = match @subject {
+    :one_run => ""
+    :comparison(run_ids) => {
+      kept_runs = run_ids.map<Html>(id => "<input type='hidden' name='run' value='{id}'>")
+      is_checked = @choices.pair is :base
+      "<label><input type='checkbox' name='pair' value='base' checked={is_checked}> Ignore folders</label>{kept_runs}"
+    }
+  }
+
+  kept_order: Html = match @asked.order {
     some(order) => "<input type='hidden' name='order' value='{order.name}'>"
     none => ""
   }
 
-  ignore_folders: Html = if runs.is_empty() {
-    ""
-  } else {
-    is_checked = choices.pair is :base
-    "<label><input type='checkbox' name='pair' value='base' checked={is_checked}> Ignore folders</label>"
-  }
-
-  figure_options = Figure.all.map(figure => option(:by_figure(figure), figure.label, choices))
-  (direction, opposite) = match choices.order {
+  figure_options = Figure.all.map(figure => option(:by_figure(figure), figure.label, @choices))
+  (direction, opposite) = match @choices.order {
     :asc => ("Ascending", Order.desc)
     :desc => ("Descending", Order.asc)
   }
 
-  reversed = "?{parameters(Asked { ..asked, order: opposite }, runs, choices.pair).join("&")}"
+  reversed = "?{@parameters_in_order(opposite).join("&")}"
   """
     <form class="controls">
-    <label>Name contains <input type="search" name="match" value="{choices.search}"></label>
-    <label>Sort by <select name="sort">{option(:by_name, "Name", choices)}{figure_options}</select></label>
-    {ignore_folders}{kept_runs}{kept_order}<button>Show</button>
+    <label>Name contains <input type="search" name="match" value="{@choices.search}"></label>
+    <label>Sort by <select name="sort">{option(:by_name, "Name", @choices)}{figure_options}</select></label>
+    {comparison_fields}{kept_order}<button>Show</button>
     <span>{direction}. <a href='{reversed}'>Reverse the order</a></span>
     </form>
     """
@@ -42,13 +56,14 @@ fn option(sort: Sort, label: Str, choices: Choices) -> Html {
 }
 
 // What a link needs in its query to keep these choices, as in ["match=a%20b", "sort=used"].
-pub fn parameters(asked: Asked, runs: [Int] = [], pair: Pair = :path) -> List<Text> {
-  var kept = runs.map(id => "run={id}")
-  if not asked.search.is_empty() { kept.push("match={asked.search.percent_encode()}") }
-  if asked.sort is some(sort) { kept.push("sort={sort}") }
-  if asked.order is some(order) { kept.push("order={order.name}") }
-  if pair is :base { kept.push("pair=base") }
+pub fn Controls.parameters(self) -> List<Text> { @parameters_in_order(@asked.order) }
+
+fn Controls.parameters_in_order(self, kept_order: Order?) -> List<Text> {
+  var kept = List<Text>()
+  if @subject is :comparison(run_ids) { kept.append(run_ids.map(id => "run={id}")) }
+  if not @asked.search.is_empty() { kept.push("match={@asked.search.percent_encode()}") }
+  if @asked.sort is some(sort) { kept.push("sort={sort}") }
+  if kept_order is some(order) { kept.push("order={order.name}") }
+  if @choices.pair is :base { kept.push("pair=base") }
   kept
 }
-
-pub const no_matches: Html = "<p>No name contains that text.</p>"

@@ -5,12 +5,13 @@ import server/http { Anyone, Request, Response }
 import server/verbs { Verbs }
 import ./analyzed_runs { AnalyzedRun, NumberedFile }
 import ./choices { Asked }
-import ./controls
+import ./controls { Controls }
 import ./deletion
 import ./figures { Figure }
 import ./layout
+import ./list_parts
 import ./paging { Paging, rows_per_page }
-import ./run_files { RunFiles }
+import ./run_files
 import ./state { Run, State, database }
 import ./too_large
 import ./uploads
@@ -99,7 +100,8 @@ fn show_run(_: Anyone, request: Request, id: Int, asked: Asked, paging: Paging) 
 fn outcome_of(state: State, id: Int, run: Run, asked: Asked, paging: Paging) -> Html {
   match run.status {
     :analyzed(summary) => {
-      files = file_list(state, AnalyzedRun { id, name: run.name, summary }, asked, paging)
+      analyzed = AnalyzedRun { id, name: run.name, summary }
+      files = file_list(state, analyzed, Controls.for_run(asked), paging)
       "{layout.totals_cards(summary.totals)}<h2>Files</h2>{files}"
     }
     :waiting => "<p>This trace is being analyzed. The page will reload by itself.</p>"
@@ -108,41 +110,40 @@ fn outcome_of(state: State, id: Int, run: Run, asked: Asked, paging: Paging) -> 
   }
 }
 
-fn file_list(state: State, run: AnalyzedRun, asked: Asked, paging: Paging) -> Html {
-  choices = asked.for_run()
-  :listed(RunFiles { subtotal, files }) =
-    run_files.list(state, run, choices, paging) else return unranked_list(state, run, asked, paging)
-  if run.summary.files == 0 { return "<p>This trace has no faults or windows.</p>" }
-
-  var shown = copy layout.columns
-  shown.push_unique(choices.figure())
-  subtotal_row: Html = """
-    <tr class="subtotal"><td class="text">Subtotal of {subtotal.files.with_commas()} matching</td>
-    {layout.totals_cells(subtotal.totals, shown)}</tr>
-    """
-
-  ending = if files.is_empty() {
-    controls.no_matches
-  } else {
-    layout.page_links(paging, subtotal.files, controls.parameters(asked))
+fn file_list(state: State, run: AnalyzedRun, controls: Controls, paging: Paging) -> Html {
+  found = match run_files.list(state, run, controls.choices, paging) {
+    :listed(listed) => listed
+    :declined(_) => return unranked_list(state, run, controls, paging)
   }
 
-  "{controls.form(asked, choices)}{file_table(run.id, files, shown, subtotal_row)}{ending}"
+  if run.summary.files == 0 { return list_parts.no_files(controls.subject) }
+
+  var shown = copy layout.columns
+  shown.push_unique(controls.choices.figure())
+  matched = found.subtotal.files
+  subtotal = list_parts.subtotal_row(matched, layout.totals_cells(found.subtotal.totals, shown))
+  table = file_table(run, found.files, shown, subtotal)
+  "{controls.form()}{table}{list_parts.footer(matched, controls, paging)}"
 }
 
-fn unranked_list(state: State, run: AnalyzedRun, asked: Asked, paging: Paging) -> Html {
+fn unranked_list(state: State, run: AnalyzedRun, controls: Controls, paging: Paging) -> Html {
   """
-    {controls.form(asked, asked.for_run())}
+    {controls.form()}
     <p>This run has more than {too_large.max_files.with_commas()} files, which is too many to search or
     rank, so all of them are listed by name.</p>
-    {file_table(run.id, run_files.by_name(state, run, :asc, paging), layout.columns)}
-    {layout.page_links(paging, run.summary.files, controls.parameters(asked))}
+    {file_table(run, run_files.by_name(state, run, :asc, paging), layout.columns)}
+    {list_parts.footer(run.summary.files, controls, paging)}
     """
 }
 
-fn file_table(id: Int, files: [NumberedFile], shown: [Figure], subtotal_row: Html = "") -> Html {
+fn file_table(
+  run: AnalyzedRun,
+  files: [NumberedFile],
+  shown: [Figure],
+  subtotal_row: Html = "",
+) -> Html {
   rows = files.map<Html>(file => {
-    link: Html = "<a href='/runs/{id}/files/{file.number}'>{file.row.name}</a>"
+    link: Html = "<a href='/runs/{run.id}/files/{file.number}'>{file.row.name}</a>"
     "<tr><td class='text'>{link}</td>{layout.totals_cells(file.row.totals, shown)}</tr>\n"
   })
 
