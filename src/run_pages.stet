@@ -100,8 +100,7 @@ fn show_run(_: Anyone, request: Request, id: Int, asked: Asked, paging: Paging) 
 fn outcome_of(state: State, id: Int, run: Run, asked: Asked, paging: Paging) -> Html {
   match run.status {
     :analyzed(summary) => {
-      analyzed = AnalyzedRun { id, name: run.name, summary }
-      files = file_list(state, analyzed, Controls.for_run(asked), paging)
+      files = file_list(state, AnalyzedRun { id, name: run.name, summary }, asked, paging)
       "{layout.totals_cards(summary.totals)}<h2>Files</h2>{files}"
     }
     :waiting => "<p>This trace is being analyzed. The page will reload by itself.</p>"
@@ -110,7 +109,8 @@ fn outcome_of(state: State, id: Int, run: Run, asked: Asked, paging: Paging) -> 
   }
 }
 
-fn file_list(state: State, run: AnalyzedRun, controls: Controls, paging: Paging) -> Html {
+fn file_list(state: State, run: AnalyzedRun, asked: Asked, paging: Paging) -> Html {
+  controls = Controls.for_run(asked)
   found = match run_files.list(state, run, controls.choices, paging) {
     :listed(listed) => listed
     :declined(_) => return unranked_list(state, run, controls, paging)
