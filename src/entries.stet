@@ -2,43 +2,86 @@
 import ./analyzed_runs { AnalyzedRun, Walk, are_numbered_by_name, next_row, reads_files, row_at }
 import ./choices { Choices }
 import ./endings { SharedEndings }
-import ./figures { Amount }
+import ./figures { Amount, Figure }
 import ./pairing { Pair }
-import ./state { FileRow, State }
+import ./state { State }
 
 // Files share a row of a comparison if they have the same `name` and `ending`. `name` is the one
 // that the list shows, and `ending` is empty unless folders are ignored.
 pub data Entry { number: Size, name: Text, ending: Text, amount: Amount }
 
-// Returns each run's files by base name and then by ending. The lists are empty if files are paired
-// by path, since they're saved in that order.
-pub fn presorted(state: State, runs: [AnalyzedRun], choices: Choices) -> List<List<Entry>> {
-  claim result.size == runs.size
-    and every column, run in runs { is_presorted(state, runs, run, choices, result[column]) }
+// The files that a run has yet to give. They're saved in the order of their paths, so those are
+// read one at a time. By base name, they all have to be read and sorted first.
+pub type Reader = by_path(SavedFiles) | by_base(Deque<Entry>)
 
-  if choices.pair is :path {
-    prove every run in runs {
-      every number in 1..=run.summary.files { number_at(choices.pair, [], number - 1) == number }
-    }
+// `walk` has given `done` of the run's `count` files.
+data SavedFiles { run_id: Int, count: Size, figure: Figure, walk: Walk, done: Size = 0 }
 
-    return runs.map(_ => List<Entry>())
+// Returns a reader for each run.
+pub fn readers(state: State, runs: [AnalyzedRun], choices: Choices) -> List<Reader> {
+  claim result.size == runs.size and every column, run in runs {
+    result[column].reads(state, runs, run, choices)
+      and every number in 1..=run.summary.files { result[column].has_left(number) }
   }
 
-  shared = endings.find_shared(state, runs)
-  List.filled_by(runs.size, column => sorted_entries(state, runs, column, choices, shared))
+  match choices.pair {
+    :path => runs.map<Reader>(run => :by_path(SavedFiles {
+      run_id: run.id,
+      count: run.summary.files,
+      figure: choices.figure(),
+      walk: state.files.all().under(run.id),
+    }))
+    :base => {
+      shared = endings.find_shared(state, runs)
+      runs.map<Reader>(run => :by_base(Deque.of(sorted_entries(state, runs, run, choices, shared))))
+    }
+  }
 }
 
+// Gives the run's files by name and then by ending, and then none.
+pub fn Reader.next(edit self) -> Entry? {
+  claim every number: Int {
+    (old self).has_left(number) == (@has_left(number) or result?.number == number)
+  }
+
+  claim if result is none {
+    every number: Int { not @has_left(number) }
+  }
+
+  claim every state: State, runs: List<AnalyzedRun>, run: AnalyzedRun, choices: Choices {
+    if (old self).reads(state, runs, run, choices) and runs.has(run) {
+      @reads(state, runs, run, choices)
+        and if result is some(entry) { @follows(state, runs, run, choices, entry) }
+    }
+  }
+
+  match edit self {
+    :by_path(saved) => saved.next()
+    :by_base(sorted) => sorted.pop_front()
+  }
+}
+
+fn SavedFiles.next(edit self) -> Entry? {
+  if @done >= @count { return none }
+  @done += 1
+  row = next_row(edit @walk, (@run_id, @done))
+  Entry { number: @done, name: row.name, ending: "", amount: @figure.amount(row.totals) }
+}
+
+// Returns the run's files by base name and then by ending.
 fn sorted_entries(
   state: State,
   runs: [AnalyzedRun],
-  column: Size,
+  run: AnalyzedRun,
   choices: Choices,
   shared: SharedEndings,
 ) -> List<Entry> {
-  proved require column < runs.size, choices.pair is :base, shared.are_those_of(state, runs)
-  claim is_presorted(state, runs, runs[column], choices, result)
+  proved require runs.has(run), choices.pair is :base, shared.are_those_of(state, runs)
+  claim are_sorted_entries(state, runs, run, choices, result)
+  claim every number in 1..=run.summary.files {
+    any entry in result { entry.number == number }
+  }
 
-  run = runs[column]
   var walk = state.files.all().under(run.id), entries = List<Entry>()
   entries.reserve(run.summary.files)
   for number in 1..run.summary.files + 1 {
@@ -48,13 +91,17 @@ fn sorted_entries(
     }
 
     row = next_row(edit walk, (run.id, number))
-    entries.push(entry_for(number, row, shared.pairing_ending(row.name), choices))
+    entries.push(Entry {
+      number,
+      name: Pair.base.name_of(row.name),
+      ending: shared.pairing_ending(row.name),
+      amount: choices.figure().amount(row.totals),
+    })
   }
 
   sort_by_key(edit entries)
   prove every entry in entries { is_entry(state, runs, run, choices, entry) }
   proof if are_numbered_by_name(state, runs) { keys_are_distinct(state, runs, choices.pair) }
-  prove every at, entry in entries { number_at(choices.pair, entries, at) == entry.number }
   entries
 }
 
@@ -85,32 +132,6 @@ fn sort_by_key(edit entries: List<Entry>) {
   }
 }
 
-// Returns the run's file at this position in the order. `sorted` is from `presorted`, and `walk`
-// has given the files before it.
-pub fn entry_at(
-  state: State,
-  runs: [AnalyzedRun],
-  column: Size,
-  choices: Choices,
-  sorted: [Entry],
-  edit walk: Walk,
-  at: Size,
-) -> Entry {
-  proved require column < runs.size, reads_files(walk, state)
-  proved require every entry in sorted { is_entry(state, runs, runs[column], choices, entry) }
-  claim reads_files(walk, state)
-  claim result.number == number_at(choices.pair, sorted, at)
-    and is_entry(state, runs, runs[column], choices, result)
-
-  if choices.pair is :base { return sorted[at] }
-  entry_for(at + 1, next_row(edit walk, (runs[column].id, at + 1)), "", choices)
-}
-
-fn entry_for(number: Size, row: FileRow, ending: Str, choices: Choices) -> Entry {
-  name = choices.pair.name_of(row.name)
-  Entry { number, name, ending, amount: choices.figure().amount(row.totals) }
-}
-
 // What the files in one row of a comparison have in common.
 pub spec data Key { name: Text, ending: List<u8> }
 
@@ -133,11 +154,7 @@ pub spec fn is_before(a: Key, b: Key) -> Bool {
   a.name < b.name or (a.name == b.name and a.ending.less(b.ending))
 }
 
-pub spec fn number_at(pair: Pair, sorted: [Entry], at: Int) -> Int {
-  if pair is :path { at + 1 } else { sorted.get(at)?.number else 0 }
-}
-
-// Whether the entry has the key and the amount of the file with its number.
+// Whether the entry has the key and the amount of the run's file with its number.
 pub spec fn is_entry(
   state: State,
   runs: [AnalyzedRun],
@@ -145,32 +162,63 @@ pub spec fn is_entry(
   choices: Choices,
   entry: Entry,
 ) -> Bool {
-  entry.key() == key_at(state, runs, run, choices.pair, entry.number)
+  1 <= entry.number <= run.summary.files
+    and entry.key() == key_at(state, runs, run, choices.pair, entry.number)
     and identical(entry.amount, choices.figure().amount(row_at(state, run, entry.number).totals))
 }
 
-// Whether `entry_at` gives each of the run's files from `sorted`, and by base name does so in
-// order.
-pub spec fn is_presorted(
+spec fn are_sorted_entries(
   state: State,
   runs: [AnalyzedRun],
   run: AnalyzedRun,
   choices: Choices,
-  sorted: [Entry],
+  entries: [Entry],
 ) -> Bool {
-  pair = choices.pair
-  count = run.summary.files
-  (every entry in sorted { is_entry(state, runs, run, choices, entry) })
-    and (every at in 0..count { 1 <= number_at(pair, sorted, at) <= count })
-    and (every number in 1..=count {
-      any at in 0..count { number_at(pair, sorted, at) == number }
+  (every entry in entries { is_entry(state, runs, run, choices, entry) })
+    and (not are_numbered_by_name(state, runs) or every later in 0..entries.size {
+      every earlier in 0..later { is_before(entries[earlier].key(), entries[later].key()) }
     })
-    and (pair is :path or not are_numbered_by_name(state, runs) or every at in 0..count {
-      every earlier in 0..at {
-        is_before(
-          key_at(state, runs, run, pair, number_at(pair, sorted, earlier)),
-          key_at(state, runs, run, pair, number_at(pair, sorted, at)),
-        )
+}
+
+// Whether the file with this number is still to come.
+pub spec fn Reader.has_left(self, number: Int) -> Bool {
+  match self {
+    :by_path(saved) => saved.done < number <= saved.count
+    :by_base(sorted) => any entry in sorted.items() { entry.number == number }
+  }
+}
+
+// Whether what's left are this run's files, for a comparison of `runs` with these choices.
+pub spec fn Reader.reads(
+  self,
+  state: State,
+  runs: [AnalyzedRun],
+  run: AnalyzedRun,
+  choices: Choices,
+) -> Bool {
+  match self {
+    :by_path(saved) => choices.pair is :path
+      and saved.run_id == run.id
+      and saved.count == run.summary.files
+      and saved.figure == choices.figure()
+      and reads_files(saved.walk, state)
+    :by_base(sorted) => are_sorted_entries(state, runs, run, choices, sorted.items())
+  }
+}
+
+// Whether the entry is one of the run's files, and all that are left come after it.
+pub spec fn Reader.follows(
+  self,
+  state: State,
+  runs: [AnalyzedRun],
+  run: AnalyzedRun,
+  choices: Choices,
+  entry: Entry,
+) -> Bool {
+  is_entry(state, runs, run, choices, entry)
+    and (not are_numbered_by_name(state, runs) or every number in 1..=run.summary.files {
+      if @has_left(number) {
+        is_before(entry.key(), key_at(state, runs, run, choices.pair, number))
       }
     })
 }

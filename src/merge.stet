@@ -1,8 +1,10 @@
 // Reads several runs' files as one list, in the order of their names. Unless folders are ignored,
 // it holds one name from each run at a time, since a million names can take gigabytes.
-import ./analyzed_runs { AnalyzedRun, are_numbered_by_name, reads_files, row_at }
+part proofs/merge
+
+import ./analyzed_runs { AnalyzedRun, are_numbered_by_name, row_at }
 import ./choices { Choices }
-import ./entries { Entry, Key, entry_at, is_before, key_at, number_at }
+import ./entries { Entry, Key, Reader, is_before, key_at }
 import ./figures { Amount }
 import ./pairing { Pair }
 import ./state { State }
@@ -17,9 +19,6 @@ pub data MergedFile {
   starts_row: Bool,
 }
 
-// A run's first file that hasn't been merged. `at` of the run's files come before it.
-data Head { column: Size, at: Size, entry: Entry }
-
 // Returns the matching files, by name, then by ending and then by run.
 pub fn matching_files(state: State, runs: [AnalyzedRun], choices: Choices) -> List<MergedFile> {
   claim every file in result { is_match(state, runs, choices, file) }
@@ -27,50 +26,15 @@ pub fn matching_files(state: State, runs: [AnalyzedRun], choices: Choices) -> Li
   claim marks_rows(state, runs, choices.pair, result)
   claim if are_numbered_by_name(state, runs) { is_in_order(state, runs, choices.pair, result) }
 
-  sorted = entries.presorted(state, runs, choices)
-  var walks = runs.map(run => state.files.all().under(run.id)), heads = Heap<Head>()
-
-  // How many of each run's files have been merged or passed over.
-  spec var done = runs.map(_ => 0)
-  for column, run in runs {
-    invariant walks.size == runs.size and every walk in walks { reads_files(walk, state) }
-    invariant is_heap(heads.items(), comes_first)
-    invariant every head in heads.items() { is_head(state, runs, choices, sorted, done, head) }
-    invariant every at, other in runs {
-      heads.items().count(head => head.column == at)
-        == if at < column and other.summary.files > 0 { 1 } else { 0 }
-    }
-
-    if run.summary.files > 0 {
-      entry = entry_at(state, runs, column, choices, sorted[column], edit walks[column], 0)
-      heads.push(Head { column, at: 0, entry }, comes_first)
-    }
-  }
-
+  var merger = Merger.new(entries.readers(state, runs, choices))
   var merged = List<MergedFile>(), last_name = "", last_ending = ""
   loop {
-    invariant walks.size == runs.size and every walk in walks { reads_files(walk, state) }
-    invariant done.size == runs.size
-      and every at, run in runs { 0 <= done[at] <= run.summary.files }
-    invariant is_heap(heads.items(), comes_first)
-    invariant every head in heads.items() { is_head(state, runs, choices, sorted, done, head) }
-    invariant every at, run in runs {
-      heads.items().count(head => head.column == at)
-        == if done[at] < run.summary.files { 1 } else { 0 }
-    }
-
+    invariant merger.has_all_heads() and merger.reads(state, runs, choices)
     invariant every file in merged { is_match(state, runs, choices, file) }
     invariant every column, run in runs {
-      every at in 0..done[column] {
-        is_accounted_for(
-          state,
-          runs,
-          run,
-          column,
-          choices,
-          number_at(choices.pair, sorted[column], at),
-          merged,
-        )
+      every number in 1..=run.summary.files {
+        merger.has_left(column, number)
+          or is_accounted_for(state, runs, run, column, choices, number, merged)
       }
     }
 
@@ -79,44 +43,12 @@ pub fn matching_files(state: State, runs: [AnalyzedRun], choices: Choices) -> Li
       or Key { name: last_name, ending: last_ending.bytes }
         == key_of(state, runs, choices.pair, merged[merged.size - 1])
     invariant if are_numbered_by_name(state, runs) {
-      is_in_order(state, runs, choices.pair, merged)
-    }
-
-    invariant if are_numbered_by_name(state, runs) {
-      every file in merged {
-        every head in heads.items() {
-          precedes(
-            key_of(state, runs, choices.pair, file),
-            file.column,
-            head.entry.key(),
-            head.column,
-          )
-        }
+      is_in_order(state, runs, choices.pair, merged) and every file in merged {
+        merger.follows(key_of(state, runs, choices.pair, file), file.column)
       }
     }
 
-    spec waiting = heads.items()
-    prove is_strict_weak_order(waiting, comes_first)
-    first = heads.pop(comes_first) else break
-    prove is_head(state, runs, choices, sorted, done, first)
-    prove every at in 0..runs.size {
-      heads.items().count(head => head.column == at) + (if first.column == at { 1 } else { 0 })
-        == waiting.count(head => head.column == at)
-    }
-
-    prove heads.items().count(head => head.column == first.column) == 0
-    prove every head in heads.items() { head.column != first.column }
-    Head { column, at, entry } = take first
-    prove every head in heads.items() {
-      precedes(entry.key(), column, head.entry.key(), head.column)
-    }
-
-    spec done = done.with_item_at(column, at + 1)
-    if at + 1 < runs[column].summary.files {
-      next = entry_at(state, runs, column, choices, sorted[column], edit walks[column], at + 1)
-      heads.push(Head { column, at: at + 1, entry: next }, comes_first)
-    }
-
+    Head { column, entry } = merger.next() else break
     Entry { number, name, ending, amount } = take entry
     if name.contains(choices.search) {
       starts_name = merged.is_empty() or name != last_name
@@ -128,6 +60,116 @@ pub fn matching_files(state: State, runs: [AnalyzedRun], choices: Choices) -> Li
   }
 
   merged
+}
+
+// Gives all of the runs' files in order. `heads` has the first that's left in each run, and
+// `readers` have the rest. A `column` is a run's position among the runs.
+type Merger { readers: List<Reader>, heads: Heap<Head> }
+
+data Head { column: Size, entry: Entry }
+
+fn Merger.new(take readers: List<Reader>) -> Merger {
+  claim result.has_all_heads()
+  claim every column, reader in old readers {
+    every number: Int {
+      if reader.has_left(number) { result.has_left(column, number) }
+    }
+  }
+
+  claim every state: State, runs: List<AnalyzedRun>, choices: Choices {
+    if are_readers_of(state, runs, choices, old readers) { result.reads(state, runs, choices) }
+  }
+
+  spec given = readers
+  var merger = Merger { readers, heads: Heap() }
+  for column in 0..merger.readers.size {
+    invariant every head in merger.heads.items() { head.column < given.size }
+    invariant merger.readers.size == given.size and is_heap(merger.heads.items(), comes_first)
+    invariant every at in 0..given.size {
+      if at < column { merger.has_its_head(at) } else { merger.head_count(at) == 0 }
+    }
+
+    invariant every at, reader in given {
+      every number: Int {
+        if reader.has_left(number) { merger.has_left(at, number) }
+      }
+    }
+
+    invariant every state: State, runs: List<AnalyzedRun>, choices: Choices {
+      if are_readers_of(state, runs, choices, given) { merger.reads(state, runs, choices) }
+    }
+
+    merger.read_head(column)
+  }
+
+  merger
+}
+
+// Gives the first file that's left, and loses no other.
+fn Merger.next(edit self) -> Head? {
+  proved require @has_all_heads()
+  claim @has_all_heads()
+  claim every column: Int, number: Int {
+    if (old self).has_left(column, number) {
+      result is some(head) and (head.is_file(column, number) or @has_left(column, number))
+    }
+  }
+
+  claim if result is some(first) {
+    any head in old @heads.items() { identical(head, first) }
+  }
+
+  claim every state: State, runs: List<AnalyzedRun>, choices: Choices {
+    if (old self).reads(state, runs, choices) {
+      @reads(state, runs, choices)
+        and if result is some(first) and are_numbered_by_name(state, runs) {
+          @follows(first.entry.key(), first.column)
+        }
+    }
+  }
+
+  spec waiting = @heads.items()
+  prove is_strict_weak_order(waiting, comes_first)
+  first = try @heads.pop(comes_first)
+  prove every at in 0..@readers.size {
+    @head_count(at) + (if first.column == at { 1 } else { 0 })
+      == waiting.count(head => head.column == at)
+  }
+
+  prove @head_count(first.column) == 0
+  prove every head in @heads.items() { head.column != first.column }
+  prove @follows(first.entry.key(), first.column)
+  @read_head(first.column)
+  first
+}
+
+// Puts the run's next file in the heap, if it has one.
+fn Merger.read_head(edit self, column: Size) {
+  proved require column < @readers.size,
+    @head_count(column) == 0,
+    is_heap(@heads.items(), comes_first)
+  claim @readers.size == old @readers.size and is_heap(@heads.items(), comes_first)
+  claim @has_its_head(column)
+  claim every other in 0..@readers.size {
+    other == column
+      or (@head_count(other) == (old self).head_count(other)
+        and @has_its_head(other) == (old self).has_its_head(other))
+  }
+
+  claim every at: Int, number: Int {
+    if (old self).has_left(at, number) { @has_left(at, number) }
+  }
+
+  claim every head in @heads.items() {
+    (head.column == column and (old self).readers[column].has_left(head.entry.number))
+      or any earlier in old @heads.items() { identical(earlier, head) }
+  }
+
+  claim every state: State, runs: List<AnalyzedRun>, choices: Choices {
+    if (old self).reads(state, runs, choices) { @reads(state, runs, choices) }
+  }
+
+  if @readers[column].next() is some(entry) { @heads.push(Head { column, entry }, comes_first) }
 }
 
 fn comes_first(a: Head, b: Head) -> Bool {
@@ -213,19 +255,4 @@ pub spec fn is_in_order(
 
 spec fn precedes(key: Key, column: Int, other_key: Key, other_column: Int) -> Bool {
   is_before(key, other_key) or (key == other_key and column < other_column)
-}
-
-spec fn is_head(
-  state: State,
-  runs: [AnalyzedRun],
-  choices: Choices,
-  sorted: [List<Entry>],
-  done: [Int],
-  head: Head,
-) -> Bool {
-  run = runs.get(head.column) else return false
-  done.get(head.column) == head.at
-    and head.at < run.summary.files
-    and head.entry.number == number_at(choices.pair, sorted.get(head.column) else [], head.at)
-    and entries.is_entry(state, runs, run, choices, head.entry)
 }
