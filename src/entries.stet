@@ -86,6 +86,8 @@ fn sorted_entries(
   entries.reserve(run.summary.files)
   for number in 1..run.summary.files + 1 {
     invariant reads_files(walk, state) and entries.size == number - 1
+
+    // Until they're sorted, the entries are the run's files in the order of their numbers.
     invariant every at, entry in entries {
       entry.number == at + 1 and is_entry(state, runs, run, choices, entry)
     }

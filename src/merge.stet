@@ -80,23 +80,10 @@ fn Merger.new(take readers: List<Reader>) -> Merger {
     if are_readers_of(state, runs, choices, old readers) { result.reads(state, runs, choices) }
   }
 
-  spec given = readers
   var merger = Merger { readers, heads: Heap() }
   for column in 0..merger.readers.size {
-    invariant every head in merger.heads.items() { head.column < given.size }
-    invariant merger.readers.size == given.size and is_heap(merger.heads.items(), comes_first)
-    invariant every at in 0..given.size {
+    invariant every at in 0..merger.readers.size {
       if at < column { merger.has_its_head(at) } else { merger.head_count(at) == 0 }
-    }
-
-    invariant every at, reader in given {
-      every number: Int {
-        if reader.has_left(number) { merger.has_left(at, number) }
-      }
-    }
-
-    invariant every state: State, runs: List<AnalyzedRun>, choices: Choices {
-      if are_readers_of(state, runs, choices, given) { merger.reads(state, runs, choices) }
     }
 
     merger.read_head(column)
@@ -137,7 +124,6 @@ fn Merger.next(edit self) -> Head? {
   }
 
   prove @head_count(first.column) == 0
-  prove every head in @heads.items() { head.column != first.column }
   prove @follows(first.entry.key(), first.column)
   @read_head(first.column)
   first

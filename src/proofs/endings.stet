@@ -90,6 +90,7 @@ proof fn shared_is_on_two(state: State, runs: [AnalyzedRun], ending: [u8]) {
   require ending.size > 0, ending.last() != '/'
   claim is_shared(state, runs, ending) == is_on_two_in_any(state, runs, backward_of(ending))
 
+  // A name has an ending just when it begins with it, once both are written backward.
   prove every run in runs {
     every number in 1..=run.summary.files {
       is_ending(ending, row_at(state, run, number).name)
@@ -115,6 +116,7 @@ proof fn match_gives_shared(
       is_shared(state, runs, path.bytes[start..]) == (path.size - start < size)
     }
   } by {
+    // The ending that starts here, written backward, is this much of `wanted`.
     prefix = wanted[..path.size - start + 1]
     shared_is_on_two(state, runs, path.bytes[start..])
     prove prefix == backward_of(path.bytes[start..])
